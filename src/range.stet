@@ -1,0 +1,71 @@
+// A range of control values, and what it means on stage.
+
+// Degrees, percent, hertz or an effect's own unit. Six places tell apart all the steps of a
+// two-channel control, and the bounds keep the arithmetic inside an Int.
+pub type Amount = Decimal(6) where -1_000_000 <= it <= 1_000_000
+
+pub type Primary = red | green | blue
+
+// A slot on a color wheel, with how much of each primary it passes.
+pub data Filter { name: Text, red: u8, green: u8, blue: u8 }
+
+pub type Meaning =
+  | clear             // an open shutter, an empty slot or an idle channel
+  | closed            // a closed shutter
+  | brightness        // in percent
+  | angle(Text)       // in degrees, on an axis such as pan
+  | primary(Primary)  // in percent, from an emitter or through a mixing flag
+  | color(Filter)
+  | effect(Text)  // off when its amount is 0
+  | strobe        // in hertz
+  | reset
+
+// The meanings that approximation must never select.
+pub fn Meaning.is_hazard(self) -> Bool { self is :strobe | :reset }
+
+// The amount runs in a straight line, up or down, from `start` at the value `first` to `end` at the
+// value `last`.
+pub data Range { first: u16, last: u16, meaning: Meaning, start: Amount = 0, end: Amount = 0 }
+  where first < last or (first == last and start == end)
+
+pub fn Range.has(self, value: u16) -> Bool { @first <= value <= @last }
+
+pub fn Range.reaches(self, amount: Amount) -> Bool {
+  @start <= amount <= @end or @end <= amount <= @start
+}
+
+pub fn Range.amount_at(self, value: u16) -> Amount {
+  require @has(value)
+  claim @reaches(result)
+  claim if value == @first { result == @start }
+  claim if value == @last { result == @end }
+
+  if @start == @end { return @start }
+  rise = (@end.units - @start.units) * Int(value - @first) / Int(@last - @first)
+  Amount.units(@start.units + rise)
+}
+
+// Where every value means the same, the middle is furthest from the neighboring ranges. But 0 has
+// no neighbor below, and is what an operator expects to see on an unused channel.
+pub fn Range.usual_value(self) -> u16 {
+  claim @has(result)
+
+  if @first == 0 and @start == @end { 0 } else { @first + (@last - @first) / 2 }
+}
+
+// Returns the value whose amount is nearest. An amount that's out of reach gets the nearer end.
+pub fn Range.value_for(self, amount: Amount) -> u16 {
+  claim @has(result)
+  claim if amount <= min(@start, @end) { @amount_at(result) == min(@start, @end) }
+  claim if amount >= max(@start, @end) { @amount_at(result) == max(@start, @end) }
+
+  if @start == @end { return @usual_value() }
+  span = distance(@start, @end)
+  along = if @start < @end { amount.units - @start.units } else { @start.units - amount.units }
+  if along <= 0 { return @first }
+  if along >= span { return @last }
+  @first + u16((along * Int(@last - @first) + span / 2) / span)
+}
+
+// In millionths.
+pub fn distance(a: Amount, b: Amount) -> Int { (a.units - b.units).abs() }
