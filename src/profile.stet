@@ -1,0 +1,115 @@
+// A fixture model: its controls, and the channels that carry them.
+import ./range { Range }
+
+// A DMX universe has 512 channels. They're counted from 0 here, and from 1 in files.
+pub type Channel = Int where 0 <= it < 512
+
+// One value, on one channel or spread over two.
+pub data Control { name: Text, coarse: Channel, fine: Channel?, ranges: List<Range> }
+
+pub fn Control.max_value(self) -> u16 {
+  if @fine is none { 255 } else { 65535 }
+}
+
+pub fn Control.has_channel(self, channel: Int) -> Bool { @coarse == channel or @fine == channel }
+
+pub fn Control.fits(self, channel_count: Int) -> Bool {
+  @coarse < channel_count and (@fine else 0) < channel_count and @fine != @coarse
+}
+
+pub fn Control.shares_channel(self, other: Control) -> Bool {
+  other.has_channel(@coarse) or (@fine is some(fine) and other.has_channel(fine))
+}
+
+pub fn Control.has_ordered_ranges(self) -> Bool {
+  every i in 0..@ranges.size {
+    every j in 0..i { @ranges[j].last < @ranges[i].first }
+  }
+}
+
+// A frame has one byte for each of a lamp's channels.
+pub fn Control.value_in(self, frame: [u8]) -> u16 {
+  require @fits(frame.size)
+
+  if @fine is some(fine) { u16(frame[@coarse]) * 256 + frame[fine] } else { frame[@coarse] }
+}
+
+pub type Profile {
+  pub readonly name: Text,
+  pub readonly channel_count: Size,
+  pub readonly controls: List<Control>,
+}
+  claim every control in @controls { control.fits(@channel_count) }
+  claim every i in 0..@controls.size {
+    every j in 0..i { not @controls[i].shares_channel(@controls[j]) }
+  }
+
+  // A value has at most one meaning, so no strobe or reset can hide behind another range.
+  claim every control in @controls { control.has_ordered_ranges() }
+  claim every control in @controls {
+    every range in control.ranges { range.last <= control.max_value() }
+  }
+
+  // Every control has somewhere safe to rest.
+  claim every control in @controls { control.ranges.any(range => not range.meaning.is_hazard()) }
+
+pub data InvalidProfile { reason: Text }
+
+pub fn Profile.new(name: Str, channel_count: Size, controls: [Control]) -> Profile {
+  for i, control in controls {
+    if control.problem(channel_count) is some(problem) {
+      fail InvalidProfile { reason: "control \"{control.name}\": {problem}" }
+    }
+
+    if controls[..i].first_where(other => control.shares_channel(other)) is some(other) {
+      fail InvalidProfile { reason: "\"{other.name}\" and \"{control.name}\" share a channel" }
+    }
+  }
+
+  // A channel that's left out could be anything, even a reset.
+  for channel in 0..channel_count {
+    if not controls.any(control => control.has_channel(channel)) {
+      fail InvalidProfile { reason: "no control describes channel {channel + 1}" }
+    }
+  }
+
+  Profile { name, channel_count, controls }
+}
+
+fn Control.problem(self, channel_count: Size) -> Text? {
+  if not @fits(channel_count) {
+    "its channels must differ, and be from 1 to {channel_count}"
+  } else if not @has_ordered_ranges() {
+    "its ranges overlap"
+  } else if @ranges.any(range => range.last > @max_value()) {
+    "it has no fine channel, so its values end at 255"
+  } else if @ranges.all(range => range.meaning.is_hazard()) {
+    "it needs a range that isn't a strobe or a reset"
+  } else {
+    none
+  }
+}
+
+// Lays out one value for each control as a frame.
+pub fn Profile.pack(self, values: [u16]) -> List<u8> {
+  require values.size == @controls.size
+  require every i, control in @controls { values[i] <= control.max_value() }
+
+  claim result.size == @channel_count
+  claim every i, control in @controls { control.value_in(result) == values[i] }
+
+  var frame = List.filled(@channel_count, u8(0))
+  for i, control in @controls {
+    invariant frame.size == @channel_count
+    invariant every j in 0..i { @controls[j].value_in(frame) == values[j] }
+
+    if control.fine is some(fine) {
+      frame[control.coarse] = u8(values[i] / 256)
+      frame[fine] = u8(values[i] % 256)
+    } else {
+      frame[control.coarse] = u8(values[i])
+    }
+  }
+
+  frame
+}
