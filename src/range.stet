@@ -1,8 +1,10 @@
 // A range of control values, and what it means on stage.
 
-// Degrees, percent, hertz or an effect's own unit. Six places tell apart all the steps of a
-// two-channel control, and the bounds keep the arithmetic inside an Int.
-pub type Amount = Decimal(6) where -1_000_000 <= it <= 1_000_000
+// Six places tell apart all the steps of a two-channel control.
+pub type Number = Decimal(6)
+
+// Degrees, percent, hertz or an effect's own unit. The bounds keep the arithmetic inside an Int.
+pub type Amount = Number where -1_000_000 <= it <= 1_000_000
 
 pub type Primary = red | green | blue
 
