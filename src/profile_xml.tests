@@ -1,4 +1,4 @@
-const house_spot: [u8] = embed "../examples/house-spot.xml"
+import ./lamps { house_spot_xml }
 
 fn refusal(document: Str) -> Text {
   _ = read(document) catch e { return e.reason }
@@ -10,7 +10,7 @@ fn one_control(ranges: Str) -> Text {
 }
 
 test "a whole profile is read" {
-  profile = read(house_spot)
+  profile = read(house_spot_xml)
   expect profile.name == "Heron Spot" and profile.channel_count == 9
   tilt = Range { first: 0, last: 65535, meaning: :angle("tilt"), start: 110, end: -110 }
   expect profile.controls[3] == Control { name: "tilt", coarse: 4, fine: 6, ranges: [tilt] }

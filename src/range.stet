@@ -11,6 +11,14 @@ pub type Primary = red | green | blue
 // A slot on a color wheel, with how much of each primary it passes.
 pub data Filter { name: Text, red: u8, green: u8, blue: u8 }
 
+pub fn Filter.passes(self, primary: Primary) -> u8 {
+  match primary {
+    :red => @red
+    :green => @green
+    :blue => @blue
+  }
+}
+
 pub type Meaning =
   | clear             // an open shutter, an empty slot or an idle channel
   | closed            // a closed shutter

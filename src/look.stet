@@ -1,0 +1,83 @@
+// What a lamp does on stage, whichever channels make it do that.
+import ./profile { Control, Profile }
+import ./range { Amount, Meaning, Primary }
+
+// What one control is doing.
+pub data Reading { meaning: Meaning, amount: Amount }
+
+// One reading for each of the lamp's controls.
+pub data Look { readings: List<Reading> }
+
+pub fn reading_of(control: Control, value: u16) -> Reading? {
+  proved require control.has_ordered_ranges()
+  claim (result is none) == control.ranges.all(range => not range.has(value))
+  claim every range in control.ranges {
+    if range.has(value) {
+      result == Reading { meaning: range.meaning, amount: range.amount_at(value) }
+    }
+  }
+
+  range = try control.ranges.first_where(range => range.has(value))
+  Reading { meaning: range.meaning, amount: range.amount_at(value) }
+}
+
+// Whether a lamp of this model has this look when it's sent this frame.
+pub spec fn shows(profile: Profile, frame: [u8], look: Look) -> Bool {
+  frame.size == profile.channel_count
+    and look.readings.size == profile.controls.size
+    and every i, control in profile.controls {
+      reading_of(control, control.value_in(frame)) == look.readings[i]
+    }
+}
+
+pub data UnknownValue { control: Text, value: u16 }
+
+// A value in a gap between ranges is refused, since nobody can say whether the lamp is dark there.
+pub fn decode(profile: Profile, frame: [u8]) -> Look {
+  require frame.size == profile.channel_count
+  claim fails
+    == profile.controls.any(control => reading_of(control, control.value_in(frame)) is none)
+  claim if succeeds { shows(profile, frame, result) }
+
+  var readings = List<Reading>()
+  for control in profile.controls {
+    value = control.value_in(frame)
+    reading = reading_of(control, value) else fail UnknownValue { control: control.name, value }
+    readings.push(reading)
+  }
+
+  Look { readings }
+}
+
+pub fn Reading.blocks(self, primary: Primary) -> Bool {
+  match @meaning {
+    :closed => true
+    :brightness => @amount == 0
+    :primary(own) => own == primary and @amount == 0
+    :color(filter) => filter.passes(primary) == 0
+    :clear | :angle(_) | :effect(_) | :strobe | :reset => false
+  }
+}
+
+pub fn Look.blocks(self, primary: Primary) -> Bool {
+  @readings.any(reading => reading.blocks(primary))
+}
+
+pub fn Look.is_dark(self) -> Bool {
+  claim if @readings.any(reading => reading.meaning is :closed) { result }
+  claim if @readings.has(Reading { meaning: :brightness, amount: 0 }) { result }
+
+  @blocks(:red) and @blocks(:green) and @blocks(:blue)
+}
+
+// How far up the dimmer is, from 0 to 1. A lamp with no dimmer is at full.
+pub fn Look.dimmer(self) -> F64 {
+  var level = 1.0
+  for reading in @readings {
+    if reading.meaning is :brightness { level *= fraction(reading.amount) }
+  }
+
+  level
+}
+
+pub fn fraction(percent: Amount) -> F64 { F64(percent.units) / 100_000_000.0 }
