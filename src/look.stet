@@ -70,6 +70,9 @@ pub fn Look.is_dark(self) -> Bool {
   @blocks(:red) and @blocks(:green) and @blocks(:blue)
 }
 
+// Whether the lamp neither strobes nor resets.
+pub fn Look.is_steady(self) -> Bool { @readings.all(reading => not reading.meaning.is_hazard()) }
+
 // How far up the dimmer is, from 0 to 1. A lamp with no dimmer is at full.
 pub fn Look.dimmer(self) -> F64 {
   var level = 1.0
@@ -81,3 +84,8 @@ pub fn Look.dimmer(self) -> F64 {
 }
 
 pub fn fraction(percent: Amount) -> F64 { F64(percent.units) / 100_000_000.0 }
+
+// No lamp goes beyond full, so a level above 1 is 100%.
+pub fn percent(level: F64) -> Amount {
+  Amount.units((level * 100_000_000.0).round().to_int_clamped(0, 100_000_000))
+}

@@ -1,5 +1,5 @@
 // A fixture model: its controls, and the channels that carry them.
-import ./range { Range }
+import ./range { Meaning, Range }
 
 // A DMX universe has 512 channels. They're counted from 0 here, and from 1 in files.
 pub type Channel = Int where 0 <= it < 512
@@ -87,6 +87,18 @@ fn Control.problem(self, channel_count: Size) -> Text? {
     "it needs a range that isn't a strobe or a reset"
   } else {
     none
+  }
+}
+
+pub fn Profile.offers(self, meaning: Meaning) -> Bool {
+  @controls.any(control => control.ranges.any(range => range.meaning == meaning))
+}
+
+pub spec fn Profile.dims_to_zero(self) -> Bool {
+  any control in @controls {
+    any range in control.ranges {
+      range.meaning is :brightness and min(range.start, range.end) == 0
+    }
   }
 }
 

@@ -1,0 +1,135 @@
+// A frame in the making. It's only changed by asking for a meaning, and always knows its own look.
+import ./look { Look, Reading, fraction, reading_of, shows }
+import ./profile { Control, Profile }
+import ./range { Amount, Meaning, Range, distance }
+
+pub type Draft { pub readonly profile: read Profile, values: List<u16>, pub readonly look: Look }
+  claim @values.size == @profile.controls.size and @look.readings.size == @values.size
+  claim every i, control in @profile.controls {
+    reading_of(control, @values[i]) == @look.readings[i]
+  }
+
+// Starts with each control where it does the least to a steady white beam.
+pub fn Draft.at_rest(profile: Profile) -> Draft {
+  claim result.profile == profile
+  claim result.look.is_steady()
+
+  var values = List<u16>(), readings = List<Reading>()
+  for control in profile.controls {
+    setting = resting_setting(control)
+    values.push(setting.value)
+    readings.push(setting.reading)
+  }
+
+  Draft { profile, values, look: Look { readings } }
+}
+
+data Setting { value: u16, reading: Reading }
+
+fn Setting.of(range: Range, value: u16) -> Setting {
+  Setting { value, reading: Reading { meaning: range.meaning, amount: range.amount_at(value) } }
+}
+
+fn resting_setting(control: Control) -> Setting {
+  proved require control.has_ordered_ranges()
+  claim reading_of(control, result.value) == result.reading
+  claim not result.reading.meaning.is_hazard()
+
+  range = control.ranges
+      .filter(range => not range.meaning.is_hazard())
+      .min_by(range => intrusion(Setting.of(range, resting_value(range)).reading))
+    else panic("a profile gives each control a safe range")
+  Setting.of(range, resting_value(range))
+}
+
+fn resting_value(range: Range) -> u16 {
+  match range.meaning {
+    :brightness | :primary(_) => range.value_for(100)
+    :effect(_) => range.value_for(0)
+    :clear | :closed | :angle(_) | :color(_) | :strobe | :reset => range.usual_value()
+  }
+}
+
+// How much a reading does to a steady white beam. It's 0 if it does nothing.
+pub fn intrusion(reading: Reading) -> F64 {
+  match reading.meaning {
+    :clear => 0.0
+    :brightness | :primary(_) => 1.0 - fraction(reading.amount)
+    :color(filter) => 1.0 - F64(min(filter.red, min(filter.green, filter.blue))) / 255.0
+    :angle(_) => 1.0
+    :effect(_) => if reading.amount == 0 { 0.0 } else { 2.0 }
+    :closed | :strobe | :reset => 3.0
+  }
+}
+
+// A setting for one control. Only `nearest` makes one.
+pub type Choice { pub readonly control: Size, value: u16, pub readonly reading: Reading }
+
+pub spec fn Choice.suits(self, profile: Profile) -> Bool {
+  @control < profile.controls.size and reading_of(profile.controls[@control], @value) == @reading
+}
+
+// Finds the setting that has this meaning and the nearest amount. The first wins a tie.
+pub fn nearest(profile: Profile, meaning: Meaning, amount: Amount) -> Choice? {
+  claim if result is some(choice) { choice.suits(profile) and choice.reading.meaning == meaning }
+  claim every control in profile.controls { is_as_near(result, control.ranges, meaning, amount) }
+
+  var best: Choice? = none
+  for index, control in profile.controls {
+    invariant every done in profile.controls[..index] {
+      is_as_near(best, done.ranges, meaning, amount)
+    }
+
+    for at, range in control.ranges {
+      invariant every done in profile.controls[..index] {
+        is_as_near(best, done.ranges, meaning, amount)
+      }
+
+      invariant is_as_near(best, control.ranges[..at], meaning, amount)
+
+      if range.meaning != meaning { continue }
+      Setting { value, reading } = Setting.of(range, range.value_for(amount))
+      miss = distance(reading.amount, amount)
+      if best is some(choice) and distance(choice.reading.amount, amount) <= miss { continue }
+      best = Choice { control: index, value, reading }
+    }
+  }
+
+  best
+}
+
+// Whether there's a choice that's at least as near as any that these ranges offer.
+spec fn is_as_near(best: Choice?, ranges: [Range], meaning: Meaning, amount: Amount) -> Bool {
+  every range in ranges {
+    if range.meaning == meaning {
+      best is some(choice)
+        and distance(choice.reading.amount, amount)
+          <= distance(range.amount_at(range.value_for(amount)), amount)
+    }
+  }
+}
+
+pub fn Draft.apply(edit self, choice: Choice) {
+  proved require choice.suits(@profile)
+
+  @values[choice.control] = choice.value
+  @look.readings[choice.control] = choice.reading
+}
+
+// Gets as near as the lamp can, which is no change if it has nothing with this meaning. If the
+// control was already doing something else, that's lost.
+pub fn Draft.aim(edit self, meaning: Meaning, amount: Amount) {
+  proved require not meaning.is_hazard()
+  claim @profile == old @profile
+  claim if (old @look).is_steady() { @look.is_steady() }
+  claim if meaning is :closed and @profile.offers(:closed) { @look.is_dark() }
+  claim if meaning is :brightness and amount == 0 and @profile.dims_to_zero() { @look.is_dark() }
+
+  if nearest(@profile, meaning, amount) is some(choice) { @apply(choice) }
+}
+
+pub fn Draft.frame(self) -> List<u8> {
+  claim shows(@profile, result, @look)
+
+  @profile.pack(@values)
+}

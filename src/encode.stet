@@ -1,0 +1,52 @@
+// Chooses the substitute's values for a look.
+import ./draft { Draft }
+import ./look { Look, percent, shows }
+import ./profile { Profile }
+import ./range { Primary }
+
+pub data Encoded { frame: List<u8>, look: Look }
+pub data CannotGoDark {}
+
+// Where two things need the same control, the later step wins, so the most important come last.
+pub fn encode(substitute: Profile, wanted: Look) -> Encoded {
+  claim if succeeds { shows(substitute, result.frame, result.look) }
+  claim if succeeds and wanted.is_dark() { result.look.is_dark() }
+  claim if succeeds { result.look.is_steady() }
+  claim if not wanted.is_dark() or has_blackout(substitute) { succeeds }
+
+  var draft = Draft.at_rest(substitute)
+  set_angles(edit draft, wanted)
+  set_brightness(edit draft, wanted)
+  if wanted.is_dark() { black_out(edit draft, wanted) }
+  Encoded { frame: draft.frame(), look: draft.look }
+}
+
+fn set_angles(edit draft: Draft, wanted: Look) {
+  for reading in wanted.readings {
+    if reading.meaning is :angle(_) { draft.aim(reading.meaning, reading.amount) }
+  }
+}
+
+fn set_brightness(edit draft: Draft, wanted: Look) {
+  draft.aim(:brightness, percent(wanted.dimmer()))
+}
+
+// Whether the lamp has a shutter, or a dimmer that goes down to 0.
+pub spec fn has_blackout(profile: Profile) -> Bool {
+  profile.offers(:closed) or profile.dims_to_zero()
+}
+
+// The shutter closes where the show's does, and otherwise only if the dimmer isn't enough, so that
+// a fade to black stays a fade and a snap stays a snap.
+fn black_out(edit draft: Draft, wanted: Look) {
+  claim if succeeds { draft.look.is_dark() }
+  claim if has_blackout(draft.profile) { succeeds }
+
+  if wanted.readings.any(reading => reading.meaning is :closed) { draft.aim(:closed, 0) }
+  if not draft.look.is_dark() { draft.aim(:brightness, 0) }
+  if not draft.look.is_dark() { draft.aim(:closed, 0) }
+  if draft.look.is_dark() { return }
+
+  for primary in Primary.all { draft.aim(:primary(primary), 0) }
+  if not draft.look.is_dark() { fail CannotGoDark {} }
+}

@@ -1,0 +1,58 @@
+import ./lamps { Spot, house_par, house_spot, lamp, touring_spot }
+import ./look { decode }
+
+fn frame_for(substitute: Profile, spot: Spot) -> List<u8> {
+  encode(substitute, decode(touring_spot(), spot.frame())).frame
+}
+
+const shutter = "<closed from='0' to='9'/><open from='10' to='20'/>"
+
+test "angles and brightness are rescaled, and spread over two channels" {
+  // Pan 162° of ±180° is 62258, tilt -81° of 110° to -110° is 56896, and 20% is 13107.
+  expect frame_for(house_spot(), Spot { pan: 0xcccc, tilt: 0x3333, dimmer: 51 })
+    == [228, 0x33, 0x33, 0xf3, 0xde, 0x32, 0x40, 0, 0]
+}
+
+test "an angle that's out of reach stops at the limit" {
+  expect frame_for(house_spot(), Spot { pan: 65535, tilt: 65535 })[3..7] == [255, 0, 255, 0]
+}
+
+test "an axis that the show doesn't use rests in the middle" {
+  zoom = lamp(["<angle axis='zoom' from='0' to='200' start='10' end='40'/>"])
+  expect frame_for(zoom, Spot {}) == [100]
+}
+
+test "the shutter closes only where the show's does" {
+  expect frame_for(house_spot(), Spot { dimmer: 0 })[..3] == [228, 0, 0]
+  expect frame_for(house_spot(), Spot { shutter: 0 })[..3] == [14, 255, 255]
+}
+
+test "a dark lamp stays dark, by whatever the substitute has" {
+  spot =
+    each(Spot { dimmer: 0 }, Spot { shutter: 0 }, Spot { cyan: 255, magenta: 255, yellow: 255 })
+  expect frame_for(lamp(["<brightness from='0' to='255' start='100' end='0'/>"]), spot) == [255]
+  expect frame_for(lamp([shutter]), spot) == [0]
+  expect frame_for(house_par(), spot) == [0, 0, 0]
+
+  glows = "<brightness from='0' to='255' start='5' end='100'/>"
+  expect frame_for(lamp([glows, shutter]), spot)[1] == 0
+  expect frame_for(lamp([glows]), spot) fails CannotGoDark {}
+}
+
+test "one channel can be the dimmer and the shutter, between a reset and a strobe" {
+  combined = lamp([
+    """
+      <reset from='0' to='4'/><closed from='5' to='9'/>
+      <brightness from='10' to='110' start='0' end='100'/>
+      <strobe from='111' to='255' start='1' end='5'/>
+      """,
+  ])
+  expect frame_for(combined, Spot {}) == [110]
+  expect frame_for(combined, Spot { dimmer: 51 }) == [30]
+  expect frame_for(combined, Spot { dimmer: 0 }) == [10]
+  expect frame_for(combined, Spot { shutter: 0 }) == [7]
+}
+
+test "a reset isn't passed on" {
+  expect frame_for(touring_spot(), Spot { service: 255 })[11] == 0
+}
