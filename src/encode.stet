@@ -2,7 +2,8 @@
 import ./draft { Draft }
 import ./look { Look, percent, shows }
 import ./profile { Profile }
-import ./range { Primary }
+import ./range { Filter, Primary }
+import ./tint { Tint }
 
 pub data Encoded { frame: List<u8>, look: Look }
 pub data CannotGoDark {}
@@ -15,10 +16,51 @@ pub fn encode(substitute: Profile, wanted: Look) -> Encoded {
   claim if not wanted.is_dark() or has_blackout(substitute) { succeeds }
 
   var draft = Draft.at_rest(substitute)
+  if mixes_color(substitute) {
+    mix_color(edit draft, wanted)
+  } else {
+    pick_filter(edit draft, wanted)
+  }
+
   set_angles(edit draft, wanted)
   set_brightness(edit draft, wanted)
   if wanted.is_dark() { black_out(edit draft, wanted) }
   Encoded { frame: draft.frame(), look: draft.look }
+}
+
+fn mixes_color(profile: Profile) -> Bool {
+  Primary.all.all(primary => profile.offers(:primary(primary)))
+}
+
+// A lamp that mixes color and has no dimmer dims by its primaries.
+fn mix_color(edit draft: Draft, wanted: Look) {
+  tint = wanted.tint()
+  dimmer = if draft.profile.offers(:brightness) { 1.0 } else { wanted.dimmer() }
+  for primary in Primary.all {
+    draft.aim(:primary(primary), percent(tint.level(primary) * dimmer))
+  }
+}
+
+// Puts in the one filter that's nearest in color, unless the open beam is as near.
+fn pick_filter(edit draft: Draft, wanted: Look) {
+  if nearest_filter(draft.profile, wanted.tint(), draft.look.tint()) is some(filter) {
+    draft.aim(:color(filter), 0)
+  }
+}
+
+fn nearest_filter(profile: Profile, wanted: Tint, unfiltered: Tint) -> Filter? {
+  var best: Filter? = none, least = wanted.distance(unfiltered) else F64.infinity()
+  for control in profile.controls {
+    for range in control.ranges {
+      :color(filter) = range.meaning else continue
+      if wanted.distance(Tint.of_filter(filter)) is some(miss) and miss < least {
+        best = filter
+        least = miss
+      }
+    }
+  }
+
+  best
 }
 
 fn set_angles(edit draft: Draft, wanted: Look) {
@@ -27,8 +69,13 @@ fn set_angles(edit draft: Draft, wanted: Look) {
   }
 }
 
+// The dimmer makes up for a color that passes more or less light than the show's.
 fn set_brightness(edit draft: Draft, wanted: Look) {
-  draft.aim(:brightness, percent(wanted.dimmer()))
+  passed = draft.look.tint().peak()
+  draft.aim(
+    :brightness,
+    percent(if passed > 0.0 { wanted.level() / passed } else { wanted.dimmer() }),
+  )
 }
 
 // Whether the lamp has a shutter, or a dimmer that goes down to 0.

@@ -56,3 +56,42 @@ test "one channel can be the dimmer and the shutter, between a reset and a strob
 test "a reset isn't passed on" {
   expect frame_for(touring_spot(), Spot { service: 255 })[11] == 0
 }
+
+test "a mixed color becomes the nearest slot on a wheel" {
+  (spot, slot) = each(
+    (Spot { magenta: 255, yellow: 255 }, 29),
+    (Spot { magenta: 90, yellow: 230 }, 49),
+    (Spot { cyan: 255, magenta: 240 }, 89),
+    (Spot { yellow: 30 }, 0),
+  )
+  expect Int(frame_for(house_spot(), spot)[7]) == slot
+}
+
+test "a slot on a wheel becomes a mixed color" {
+  amber = decode(house_spot(), [255, 255, 255, 0, 0, 0, 0, 40, 0])
+  expect encode(house_par(), amber).frame == [255, 176, 0]
+  expect encode(touring_spot(), amber).frame[6..9] == [0, 79, 255]
+}
+
+test "a lamp with no dimmer dims by its primaries" {
+  expect frame_for(house_par(), Spot { dimmer: 51, yellow: 255 }) == [51, 51, 0]
+}
+
+test "dim primaries become a dimmer level and a full color" {
+  frame = encode(house_spot(), decode(house_par(), [51, 0, 0])).frame
+  expect frame[1..3] == [0x33, 0x33] and frame[7] == 29
+}
+
+test "the dimmer makes up for a dense filter" {
+  dense = lamp([
+    "<open from='0' to='0'/><color name='blood' rgb='#330000' from='1' to='1'/>",
+    "<brightness from='0' to='255' start='0' end='100'/>",
+  ])
+
+  expect encode(dense, decode(house_par(), [10, 0, 0])).frame == [1, 50]
+  expect encode(dense, decode(house_par(), [255, 0, 0])).frame == [1, 255]
+}
+
+test "a dark cue still sets the color for the next one" {
+  expect frame_for(house_spot(), Spot { dimmer: 0, magenta: 255, yellow: 255 })[7] == 29
+}

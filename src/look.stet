@@ -1,6 +1,7 @@
 // What a lamp does on stage, whichever channels make it do that.
 import ./profile { Control, Profile }
 import ./range { Amount, Meaning, Primary }
+import ./tint { Tint }
 
 // What one control is doing.
 pub data Reading { meaning: Meaning, amount: Amount }
@@ -82,6 +83,22 @@ pub fn Look.dimmer(self) -> F64 {
 
   level
 }
+
+pub fn Look.tint(self) -> Tint {
+  var tint = Tint {}
+  for reading in @readings {
+    match reading.meaning {
+      :color(filter) => tint = tint.through(Tint.of_filter(filter))
+      :primary(primary) => tint = tint.through(Tint.of_primary(primary, fraction(reading.amount)))
+      :clear | :closed | :brightness | :angle(_) | :effect(_) | :strobe | :reset => {}
+    }
+  }
+
+  tint
+}
+
+// The level of the beam's strongest primary while the shutter is open, from 0 to 1.
+pub fn Look.level(self) -> F64 { @dimmer() * @tint().peak() }
 
 pub fn fraction(percent: Amount) -> F64 { F64(percent.units) / 100_000_000.0 }
 
