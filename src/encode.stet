@@ -1,18 +1,32 @@
 // Chooses the substitute's values for a look.
-import ./draft { Draft }
+import ./draft { Draft, intrusion, nearest }
 import ./look { Look, percent, shows }
 import ./profile { Profile }
-import ./range { Filter, Primary }
+import ./range { Filter, Primary, distance }
 import ./tint { Tint }
 
 pub data Encoded { frame: List<u8>, look: Look }
 pub data CannotGoDark {}
 
+// There's no reset, and any strobe is one that the audience was meant to see, within 5% of its
+// rate.
+pub spec fn has_only_asked_hazards(shown: Look, wanted: Look) -> Bool {
+  every reading in shown.readings {
+    reading.meaning is not :reset
+      and if reading.meaning is :strobe {
+        not wanted.is_dark() and any asked in wanted.readings {
+          asked.meaning is :strobe
+            and (reading.amount.units - asked.amount.units).abs() * 20 <= asked.amount.units.abs()
+        }
+      }
+  }
+}
+
 // Where two things need the same control, the later step wins, so the most important come last.
 pub fn encode(substitute: Profile, wanted: Look) -> Encoded {
   claim if succeeds { shows(substitute, result.frame, result.look) }
   claim if succeeds and wanted.is_dark() { result.look.is_dark() }
-  claim if succeeds { result.look.is_steady() }
+  claim if succeeds { has_only_asked_hazards(result.look, wanted) }
   claim if not wanted.is_dark() or has_blackout(substitute) { succeeds }
 
   var draft = Draft.at_rest(substitute)
@@ -22,9 +36,10 @@ pub fn encode(substitute: Profile, wanted: Look) -> Encoded {
     pick_filter(edit draft, wanted)
   }
 
+  set_effects(edit draft, wanted)
   set_angles(edit draft, wanted)
   set_brightness(edit draft, wanted)
-  if wanted.is_dark() { black_out(edit draft, wanted) }
+  if wanted.is_dark() { black_out(edit draft, wanted) } else { set_strobes(edit draft, wanted) }
   Encoded { frame: draft.frame(), look: draft.look }
 }
 
@@ -63,6 +78,18 @@ fn nearest_filter(profile: Profile, wanted: Tint, unfiltered: Tint) -> Filter? {
   best
 }
 
+// An effect is left off if that's nearer, as for a touch of frost on a lamp whose frost is in or
+// out.
+fn set_effects(edit draft: Draft, wanted: Look) {
+  for reading in wanted.readings {
+    if reading.meaning is not :effect(_) { continue }
+    choice = nearest(draft.profile, reading.meaning, reading.amount) else continue
+    if distance(choice.reading.amount, reading.amount) < distance(0, reading.amount) {
+      draft.apply(choice)
+    }
+  }
+}
+
 fn set_angles(edit draft: Draft, wanted: Look) {
   for reading in wanted.readings {
     if reading.meaning is :angle(_) { draft.aim(reading.meaning, reading.amount) }
@@ -76,6 +103,17 @@ fn set_brightness(edit draft: Draft, wanted: Look) {
     :brightness,
     percent(if passed > 0.0 { wanted.level() / passed } else { wanted.dimmer() }),
   )
+}
+
+// A strobe is a match or nothing. So it has to have the right rate, and can't take over a control
+// that's dimming, coloring or shaping the beam.
+fn set_strobes(edit draft: Draft, wanted: Look) {
+  for reading in wanted.readings {
+    if reading.meaning is not :strobe { continue }
+    choice = nearest(draft.profile, :strobe, reading.amount) else continue
+    is_free = intrusion(draft.look.readings[choice.control]) <= 0.01
+    if is_free and choice.reading.passes_for(reading) { draft.apply(choice) }
+  }
 }
 
 // Whether the lamp has a shutter, or a dimmer that goes down to 0.

@@ -95,3 +95,41 @@ test "the dimmer makes up for a dense filter" {
 test "a dark cue still sets the color for the next one" {
   expect frame_for(house_spot(), Spot { dimmer: 0, magenta: 255, yellow: 255 })[7] == 29
 }
+
+test "an effect is found by its name, or left off" {
+  expect frame_for(house_spot(), Spot { gobo: 20 })[8] == 24
+  expect frame_for(house_spot(), Spot { gobo: 40 })[8] == 14
+  expect frame_for(house_spot(), Spot { gobo: 60 })[8] == 0
+}
+
+test "an effect that's only in or out goes to whichever is nearer" {
+  frost = lamp(["<open from='0' to='0'/><effect name='frost' from='1' to='1'/>"])
+  expect frame_for(frost, Spot { frost: 127 }) == [0]
+  expect frame_for(frost, Spot { frost: 128 }) == [1]
+}
+
+test "a strobe is kept at a rate that the substitute has" {
+  expect frame_for(house_spot(), Spot { shutter: 80 })[0] == 100   // 5 Hz
+  expect frame_for(house_spot(), Spot { shutter: 102 })[0] == 200  // 10.5 Hz is within 5% of 10
+}
+
+test "a strobe is never approximated, or run in the dark" {
+  steady = frame_for(house_spot(), Spot {})
+  expect frame_for(house_spot(), Spot { shutter: each(103, 160) }) == steady  // 10.75 and 25 Hz
+  expect frame_for(house_spot(), Spot { shutter: 80, dimmer: 0 })[0] == steady[0]
+}
+
+test "a strobe doesn't take over a control that's in use" {
+  // The house spot's only 12 Hz strobe is on its color wheel.
+  expect frame_for(house_spot(), Spot { shutter: 108 })[7] == 177
+  expect frame_for(house_spot(), Spot { shutter: 108, magenta: 255, yellow: 255 })[7] == 29
+
+  combined = lamp([
+    """
+      <brightness from='0' to='100' start='0' end='100'/>
+      <strobe from='101' to='105' start='1' end='5'/>
+      """,
+  ])
+  expect frame_for(combined, Spot { shutter: 80 }) == [105]
+  expect frame_for(combined, Spot { shutter: 80, dimmer: 51 }) == [20]
+}

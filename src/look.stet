@@ -1,10 +1,25 @@
 // What a lamp does on stage, whichever channels make it do that.
 import ./profile { Control, Profile }
-import ./range { Amount, Meaning, Primary }
+import ./range { Amount, Meaning, Primary, distance }
 import ./tint { Tint }
 
 // What one control is doing.
 pub data Reading { meaning: Meaning, amount: Amount }
+
+// In millionths of a degree.
+const angle_tolerance = 500_000
+
+// Whether this is near enough to count as the same, and not as an approximation. That's within half
+// a degree for an angle, and within 5% for anything else.
+pub fn Reading.passes_for(self, wanted: Reading) -> Bool {
+  miss = distance(@amount, wanted.amount)
+  @meaning == wanted.meaning
+    and if @meaning is :angle(_) {
+      miss <= angle_tolerance
+    } else {
+      miss * 20 <= wanted.amount.units.abs()
+    }
+}
 
 // One reading for each of the lamp's controls.
 pub data Look { readings: List<Reading> }
