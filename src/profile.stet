@@ -1,5 +1,5 @@
 // A fixture model: its controls, and the channels that carry them.
-import ./range { Meaning, Range }
+import ./range { Amount, Meaning, Range }
 
 // A DMX universe has 512 channels. They're counted from 0 here, and from 1 in files.
 pub type Channel = Int where 0 <= it < 512
@@ -92,6 +92,12 @@ fn Control.problem(self, channel_count: Size) -> Text? {
 
 pub fn Profile.offers(self, meaning: Meaning) -> Bool {
   @controls.any(control => control.ranges.any(range => range.meaning == meaning))
+}
+
+pub fn Profile.reaches(self, meaning: Meaning, amount: Amount) -> Bool {
+  @controls.any(
+    control => control.ranges.any(range => range.meaning == meaning and range.reaches(amount))
+  )
 }
 
 pub spec fn Profile.dims_to_zero(self) -> Bool {

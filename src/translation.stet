@@ -1,0 +1,35 @@
+// Translates one lamp's part in one cue.
+import ./encode { encode, has_blackout, has_only_asked_hazards }
+import ./look { Look, decode, shows }
+import ./notes { Note, compare, is_accounted_for }
+import ./profile { Profile }
+
+pub data Translation { wanted: Look, frame: List<u8>, shown: Look, notes: List<Note> }
+
+pub fn translate(original: Profile, substitute: Profile, frame: [u8]) -> Translation {
+  require frame.size == original.channel_count
+
+  // The two looks are what the old and the new bytes really do, so the rules are about those bytes.
+  claim if succeeds { shows(original, frame, result.wanted) }
+  claim if succeeds { shows(substitute, result.frame, result.shown) }
+  claim if succeeds and result.wanted.is_dark() { result.shown.is_dark() }
+  claim if succeeds { has_only_asked_hazards(result.shown, result.wanted) }
+  claim if succeeds {
+    every reading in result.wanted.readings {
+      is_accounted_for(reading, substitute, result.wanted, result.shown, result.notes)
+    }
+  }
+
+  claim if has_blackout(substitute) { fails == not is_described(original, frame) }
+
+  wanted = decode(original, frame)
+  encoded = encode(substitute, wanted)
+  notes = compare(substitute, wanted, encoded.look)
+  Translation { wanted, frame: encoded.frame, shown: encoded.look, notes }
+}
+
+spec fn is_described(profile: Profile, frame: [u8]) -> Bool {
+  every control in profile.controls {
+    any range in control.ranges { range.has(control.value_in(frame)) }
+  }
+}

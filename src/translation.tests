@@ -1,0 +1,75 @@
+import ./lamps { Spot, house_par, house_spot, lamp, touring_spot }
+import ./look { Reading }
+import ./range { Amount }
+
+fn notes_on(substitute: Profile, spot: Spot) -> List<Note> {
+  translate(touring_spot(), substitute, spot.frame()).notes
+}
+
+fn angle(axis: Str, amount: Amount) -> Reading { Reading { meaning: :angle(axis), amount } }
+fn effect(name: Str) -> Reading { Reading { meaning: :effect(name), amount: 100 } }
+
+test "a faithful cue has no notes" {
+  spot = Spot { pan: 20000, dimmer: 77, shutter: 80, magenta: 255, yellow: 255, gobo: 20 }
+  expect notes_on(house_spot(), spot) == []
+}
+
+test "an angle is reported as soon as it's out of reach, even in the dark" {
+  dimmer = u8(each(0, 255))
+  expect notes_on(house_spot(), Spot { pan: 54612, dimmer }) == []
+  expect notes_on(house_spot(), Spot { pan: 54613, dimmer })
+    == [:out_of_reach(angle("pan", 180.004119))]
+}
+
+test "a lamp that doesn't move reaches no angle" {
+  expect notes_on(house_par(), Spot { pan: 0, tilt: 65535 })
+    == [:out_of_reach(angle("pan", -270)), :out_of_reach(angle("tilt", 135))]
+}
+
+test "an angle that falls between a coarse control's steps is reported" {
+  coarse = lamp(["<angle axis='pan' from='0' to='2' start='-270' end='270'/>"])
+  expect notes_on(coarse, Spot { pan: 0xcccc }).has(:missed(angle("pan", 162)))
+}
+
+test "what the audience would miss is reported, unless the lamp is dark" {
+  spot = Spot { shutter: 160, gobo: 60, magenta: 255 }
+  strobe = Reading { meaning: :strobe, amount: 25 }
+  expect notes_on(house_spot(), spot) == [:missed(strobe), :missed(effect("waves")), :color]
+  expect notes_on(house_spot(), Spot { ..spot, dimmer: 0 }) == []
+}
+
+test "a reset is reported, even in the dark" {
+  expect notes_on(touring_spot(), Spot { service: 200, dimmer: 0 })
+    == [:missed(Reading { meaning: :reset, amount: 0 })]
+}
+
+test "a level that can't be matched is reported, and so is a glow that goes out" {
+  switch = lamp(["<brightness from='0' to='1' start='0' end='100'/>"])
+  expect notes_on(switch, Spot { dimmer: each(u8(1), 128, 252) }).has(:brightness)
+  expect not notes_on(switch, Spot { dimmer: each(u8(0), 253, 255) }).has(:brightness)
+}
+
+test "an effect that can't be taken out is reported" {
+  stuck = lamp(["<effect name='dots' from='0' to='255'/>"])
+  expect notes_on(stuck, Spot {}).has(:unwanted(effect("dots")))
+}
+
+test "a color that loses its wheel to a gobo is reported" {
+  one_wheel = lamp([
+    """
+      <open from='0' to='0'/><color name='red' rgb='#ff0000' from='1' to='1'/>
+      <effect name='leaves' from='2' to='2'/>
+      """,
+  ])
+  red = Spot { magenta: 255, yellow: 255 }
+  expect not notes_on(one_wheel, red).has(:color)
+  expect notes_on(one_wheel, Spot { ..red, gobo: 20 }).has(:color)
+}
+
+test "a lamp stands in for itself with no notes" (spot: Spot) {
+  described = Spot { ..spot, gobo: spot.gobo % 80, service: 0 }
+  translation = translate(touring_spot(), touring_spot(), described.frame())
+  expect translation.notes == []
+  expect translation.frame[..5] == described.frame()[..5]
+  expect translation.frame[6..9] == described.frame()[6..9]
+}
