@@ -1,0 +1,94 @@
+import ./lamps { house_spot, lamp, touring_spot }
+
+const example: [u8] = embed "../examples/cues.csv"
+
+fn checklist_for(original: Profile, substitute: Profile, cues: Str) -> Text {
+  translate_show(original, substitute, cues).checklist.text(original, substitute)
+}
+
+const dimmer = "<brightness from='0' to='100' start='0' end='100'/>"
+
+test "the example show" {
+  cues = example.utf8() else panic("the example is text")
+  expect translate_show(touring_spot(), house_spot(), cues).cues.text() == """
+    cue,lamp,fade,1,2,3,4,5,6,7,8,9
+    1,Left,0,228,0,0,128,127,0,255,0,0
+    1,Right,0,228,0,0,128,127,0,255,0,0
+    2,Left,5,228,204,204,166,190,102,214,49,24
+    2,Right,5,228,204,204,89,190,153,214,49,24
+    3,Left,8,228,153,153,255,190,255,214,69,0
+    3,Right,8,228,153,153,89,190,153,214,69,0
+    4,Left,0,100,255,255,128,127,0,255,0,0
+    4,Right,0,228,255,255,128,127,0,255,0,0
+    5,Left,0,14,255,255,128,127,0,255,0,0
+    5,Right,0,14,255,255,128,0,0,0,0,0
+
+    """
+  expect checklist_for(touring_spot(), house_spot(), cues) == """
+    Rehearsal checklist: Heron Spot in place of Comet 700
+
+    Cue 3
+      [ ] Left: pan 216° is OUT OF REACH, and becomes pan 180°
+      [ ] Left, Right: "waves" can't be reproduced, and is left out
+      [ ] Left, Right: color #5fc3ff becomes #80b0ff (steel blue)
+
+    Cue 4
+      [ ] Right: strobe at 20 Hz can't be reproduced, and is left out
+
+    Cue 5
+      [ ] Right: tilt 135° is OUT OF REACH, and becomes tilt 110°
+      [ ] Right: the reset isn't sent, so do it by hand if it's needed
+
+    """
+}
+
+test "a faithful show says so, and names an axis that it never sets" {
+  zoom = "<angle axis='zoom' from='0' to='255' start='10' end='40'/>"
+  expect checklist_for(lamp([dimmer]), lamp([zoom, dimmer]), "cue,lamp,1\n1,a,50") == """
+    Rehearsal checklist: Lamp in place of Lamp
+
+    [ ] The show never sets zoom, so check where it rests.
+
+    No cue needed an approximation.
+
+    """
+}
+
+test "a cue's rows are gathered, and a name can't add a line" {
+  original = lamp([dimmer, "<effect name='iris' from='0' to='100' start='0' end='100'/>"])
+  substitute = lamp([
+    "<brightness from='0' to='1' start='0' end='100'/>",
+    "<effect name='iris' from='0' to='50' start='0' end='50'/>",
+    "<effect name='dots' from='0' to='255'/>",
+  ])
+
+  expect checklist_for(original, substitute, "cue,lamp,1,2\n9,a,1,0\n2,\"b\nc\",100,80\n9,d,70,0")
+    == """
+      Rehearsal checklist: Lamp in place of Lamp
+
+      Cue 9
+        [ ] a: brightness 1% becomes dark
+        [ ] a, d: "dots" can't be taken out
+        [ ] d: brightness 70% becomes 100%
+
+      Cue 2
+        [ ] b\u{fffd}c: "iris" at 80 can't be reproduced, and becomes "iris" at 50
+        [ ] b\u{fffd}c: "dots" can't be taken out
+
+      """
+}
+
+test "a row that can't be translated refuses the show" {
+  expect translate_show(
+    lamp([dimmer]),
+    house_spot(),
+    "cue,lamp,1\n1,a,0\n2,a,101",
+  ) fails InvalidSheet {
+    reason: `line 3: cue 2, lamp a: the original's profile has no range for 101 on "c1"`,
+  }
+
+  always_on = lamp(["<open from='0' to='255'/>"])
+  expect translate_show(lamp([dimmer]), always_on, "cue,lamp,1\n1,a,9\n2,a,0") fails InvalidSheet {
+    reason: "line 3: cue 2, lamp a: it's dark, and the substitute has no way to go dark",
+  }
+}
