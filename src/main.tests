@@ -95,3 +95,19 @@ test "two runs into one folder act as if one ran after the other" with scenarios
     )
   })
 }
+
+test "whatever fails, cues.csv is never beside another run's checklist" with scenarios {
+  with_tool(() => {
+    write_file("out/cues.csv", "old cues")
+    write_file("out/checklist.txt", "old checklist")
+    simulate(() => { _ = run_command("dimmer.xml switch.xml show/cues.csv out") })
+
+    checklist = scenarios.read_file("out/checklist.txt")
+    if scenarios.read_file("out/cues.csv") is some(saved) {
+      expect (saved == "old cues" and checklist == "old checklist")
+        or (saved == switch_cues and checklist == switch_checklist)
+    }
+
+    expect scenarios.read_file("show/cues.csv") == cues
+  })
+}
