@@ -99,6 +99,6 @@ fn color(look: Look) -> Text {
 }
 
 fn rounded(amount: Amount) -> Text {
-  number = Number(amount).round(2, :half_up) else panic("an amount is far below a Number's limit")
+  number = Number(amount).round(3, :half_up) else panic("an amount is far below a Number's limit")
   number.text().without_trailing_zeros()
 }

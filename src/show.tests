@@ -28,7 +28,7 @@ test "the example show" {
     Rehearsal checklist: Heron Spot in place of Comet 700
 
     Cue 3
-      [ ] Left: pan 216° is OUT OF REACH, and becomes pan 180°
+      [ ] Left: pan 216.004° is OUT OF REACH, and becomes pan 180°
       [ ] Left, Right: "waves" can't be reproduced, and is left out
       [ ] Left, Right: color #5fc3ff becomes #80b0ff (steel blue)
 
@@ -91,4 +91,10 @@ test "a row that can't be translated refuses the show" {
   expect translate_show(lamp([dimmer]), always_on, "cue,lamp,1\n1,a,9\n2,a,0") fails InvalidSheet {
     reason: "line 3: cue 2, lamp a: it's dark, and the substitute has no way to go dark",
   }
+}
+
+test "an angle that's one step out of reach doesn't look like the limit itself" {
+  cues = "cue,lamp,1,2,3,4,5,6,7,8,9,10,11,12\n1,a,213,85,128,0,0,0,0,0,0,0,0,0"
+  expect checklist_for(touring_spot(), house_spot(), cues)
+    .contains("a: pan 180.004° is OUT OF REACH, and becomes pan 180°")
 }
