@@ -43,12 +43,18 @@ pub fn encode(substitute: Profile, wanted: Look) -> Encoded {
   Encoded { frame: draft.frame(), look: draft.look }
 }
 
+spec fn stays_steady(earlier: Draft, later: Draft) -> Bool {
+  later.profile == earlier.profile and if earlier.look.is_steady() { later.look.is_steady() }
+}
+
 fn mixes_color(profile: Profile) -> Bool {
   Primary.all.all(primary => profile.offers(:primary(primary)))
 }
 
 // A lamp that mixes color and has no dimmer dims by its primaries.
 fn mix_color(edit draft: Draft, wanted: Look) {
+  claim stays_steady(old draft, draft)
+
   tint = wanted.tint()
   dimmer = if draft.profile.offers(:brightness) { 1.0 } else { wanted.dimmer() }
   for primary in Primary.all {
@@ -58,6 +64,8 @@ fn mix_color(edit draft: Draft, wanted: Look) {
 
 // Puts in the one filter that's nearest in color, unless the open beam is as near.
 fn pick_filter(edit draft: Draft, wanted: Look) {
+  claim stays_steady(old draft, draft)
+
   if nearest_filter(draft.profile, wanted.tint(), draft.look.tint()) is some(filter) {
     draft.aim(:color(filter), 0)
   }
@@ -81,6 +89,8 @@ fn nearest_filter(profile: Profile, wanted: Tint, unfiltered: Tint) -> Filter? {
 // An effect is left off if that's nearer, as for a touch of frost on a lamp whose frost is in or
 // out.
 fn set_effects(edit draft: Draft, wanted: Look) {
+  claim stays_steady(old draft, draft)
+
   for reading in wanted.readings {
     if reading.meaning is not :effect(_) { continue }
     choice = nearest(draft.profile, reading.meaning, reading.amount) else continue
@@ -91,6 +101,8 @@ fn set_effects(edit draft: Draft, wanted: Look) {
 }
 
 fn set_angles(edit draft: Draft, wanted: Look) {
+  claim stays_steady(old draft, draft)
+
   for reading in wanted.readings {
     if reading.meaning is :angle(_) { draft.aim(reading.meaning, reading.amount) }
   }
@@ -98,6 +110,8 @@ fn set_angles(edit draft: Draft, wanted: Look) {
 
 // The dimmer makes up for a color that passes more or less light than the show's.
 fn set_brightness(edit draft: Draft, wanted: Look) {
+  claim stays_steady(old draft, draft)
+
   passed = draft.look.tint().peak()
   draft.aim(
     :brightness,
@@ -108,6 +122,10 @@ fn set_brightness(edit draft: Draft, wanted: Look) {
 // A strobe is a match or nothing. So it has to have the right rate, and can't take over a control
 // that's dimming, coloring or shaping the beam.
 fn set_strobes(edit draft: Draft, wanted: Look) {
+  proved require draft.look.is_steady() and not wanted.is_dark()
+  claim draft.profile == old draft.profile
+  claim has_only_asked_hazards(draft.look, wanted)
+
   for reading in wanted.readings {
     if reading.meaning is not :strobe { continue }
     choice = nearest(draft.profile, :strobe, reading.amount) else continue
@@ -124,6 +142,7 @@ pub spec fn has_blackout(profile: Profile) -> Bool {
 // The shutter closes where the show's does, and otherwise only if the dimmer isn't enough, so that
 // a fade to black stays a fade and a snap stays a snap.
 fn black_out(edit draft: Draft, wanted: Look) {
+  claim stays_steady(old draft, draft)
   claim if succeeds { draft.look.is_dark() }
   claim if has_blackout(draft.profile) { succeeds }
 

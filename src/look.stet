@@ -79,15 +79,26 @@ pub fn Look.blocks(self, primary: Primary) -> Bool {
   @readings.any(reading => reading.blocks(primary))
 }
 
+// A lamp is dark when something stops each of the three primaries.
 pub fn Look.is_dark(self) -> Bool {
   claim if @readings.any(reading => reading.meaning is :closed) { result }
   claim if @readings.has(Reading { meaning: :brightness, amount: 0 }) { result }
+  claim result == every primary: Primary {
+    any reading in @readings {
+      reading.meaning is :closed
+        or (reading.meaning is :brightness and reading.amount == 0)
+        or (reading.meaning == :primary(primary) and reading.amount == 0)
+        or (reading.meaning is :color(filter) and filter.passes(primary) == 0)
+    }
+  }
 
   @blocks(:red) and @blocks(:green) and @blocks(:blue)
 }
 
 // Whether the lamp neither strobes nor resets.
-pub fn Look.is_steady(self) -> Bool { @readings.all(reading => not reading.meaning.is_hazard()) }
+pub spec fn Look.is_steady(self) -> Bool {
+  @readings.all(reading => not reading.meaning.is_hazard())
+}
 
 // How far up the dimmer is, from 0 to 1. A lamp with no dimmer is at full.
 pub fn Look.dimmer(self) -> F64 {

@@ -30,6 +30,11 @@ pub fn Control.has_ordered_ranges(self) -> Bool {
 // A frame has one byte for each of a lamp's channels.
 pub fn Control.value_in(self, frame: [u8]) -> u16 {
   require @fits(frame.size)
+  claim if @fine is some(fine) {
+    result / 256 == frame[@coarse] and result % 256 == frame[fine]
+  } else {
+    result == frame[@coarse]
+  }
 
   if @fine is some(fine) { u16(frame[@coarse]) * 256 + frame[fine] } else { frame[@coarse] }
 }
