@@ -11,6 +11,8 @@
   swing the other way round to get there, so it stops at its limit and the cue is reported.
 - **Do the rules cover fades?** We say they cover the cues. A desk that fades a shutter channel from
   one cue to the next may pass through a strobe range, so set such channels to snap.
+- **Do any of the lamps have white or amber emitters?** We assume not. A profile describes color by
+  red, green and blue alone, so a lamp that's lit only by another emitter would count as dark.
 
 ## Rules that must always hold
 1. Every channel of a new cue is a whole number from 0 to 255, and a value that's spread over two
@@ -20,3 +22,21 @@
 4. Every angle that the substitute can't reach is on the checklist, with its cue.
 5. Every effect that the audience would miss is on the checklist, with its cue.
 6. My input files are never overwritten, and new cues never sit beside another run's checklist.
+
+## Other rules
+- One row that can't be translated refuses the whole show, and nothing is written.
+- A difference goes on the checklist if it's over 0.5° of angle, 1 point of brightness, 5% of an
+  effect's amount, or 0.05 between colors at full, with each primary from 0 to 1. A lit lamp that
+  becomes dark is always listed.
+- A dark lamp still gets its angles, color and effects, ready for the next cue, but no strobe. Only
+  its resets and its angles that are out of reach are listed.
+- An axis that the substitute lacks is out of reach in every cue. One that only the substitute has
+  rests in the middle of its travel, and is listed once.
+- The shutter closes where the original's does, or where the dimmer can't make the lamp dark.
+- A substitute that mixes color does so with its wheels open. Otherwise it gets its one nearest
+  filter, and the dimmer makes up for the filter's density as far as it can.
+- An effect that the substitute lacks is left out, and never swapped for another. It's also left out
+  if off is nearer than any amount that the substitute has.
+- Where things share a control, darkness wins, then brightness, angles, effects and color. A strobe
+  is left out if its control is dimming, coloring or shaping the beam.
+- A run that fails while it's writing may leave the folder with no cues.csv.
