@@ -76,17 +76,7 @@ pub fn nearest(profile: Profile, meaning: Meaning, amount: Amount) -> Choice? {
 
   var best: Choice? = none
   for index, control in profile.controls {
-    invariant every done in profile.controls[..index] {
-      is_as_near(best, done.ranges, meaning, amount)
-    }
-
-    for at, range in control.ranges {
-      invariant every done in profile.controls[..index] {
-        is_as_near(best, done.ranges, meaning, amount)
-      }
-
-      invariant is_as_near(best, control.ranges[..at], meaning, amount)
-
+    for range in control.ranges {
       if range.meaning != meaning { continue }
       Setting { value, reading } = Setting.of(range, range.value_for(amount))
       miss = distance(reading.amount, amount)

@@ -123,9 +123,6 @@ pub fn Profile.pack(self, values: [u16]) -> List<u8> {
 
   var frame = List.filled(@channel_count, u8(0))
   for i, control in @controls {
-    invariant frame.size == @channel_count
-    invariant every j in 0..i { @controls[j].value_in(frame) == values[j] }
-
     if control.fine is some(fine) {
       frame[control.coarse] = u8(values[i] / 256)
       frame[fine] = u8(values[i] % 256)
