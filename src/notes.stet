@@ -19,6 +19,9 @@ pub fn compare(substitute: Profile, wanted: Look, shown: Look) -> List<Note> {
     is_accounted_for(reading, substitute, wanted, shown, result)
   }
 
+  claim is_beam_accounted_for(wanted, shown, result)
+  claim every note in result { is_warranted(note, substitute, wanted, shown) }
+
   var notes = wanted.readings.filter_map(reading => note_on(reading, substitute, wanted, shown))
   if wanted.is_dark() { return notes }
 
@@ -62,22 +65,63 @@ pub spec fn is_accounted_for(
   shown: Look,
   notes: [Note],
 ) -> Bool {
-  is_in_reach = any control in substitute.controls {
-    any range in control.ranges {
-      range.meaning == reading.meaning
-        and min(range.start, range.end) <= reading.amount <= max(range.start, range.end)
-    }
-  }
-
-  is_shown_or_listed = notes.has(:missed(reading)) or any own in shown.readings {
-    own.meaning == reading.meaning
-      and (own.amount.units - reading.amount.units).abs() * 20 <= reading.amount.units.abs()
-  }
-
+  is_shown_or_listed = is_reproduced(reading, shown) or notes.has(:missed(reading))
   match reading.meaning {
-    :angle(_) => is_in_reach or notes.has(:out_of_reach(reading))
-    :effect(_) | :strobe => wanted.is_dark() or reading.amount == 0 or is_shown_or_listed
+    :angle(_) if not is_in_reach(reading, substitute) => notes.has(:out_of_reach(reading))
+    :angle(_) => wanted.is_dark() or is_shown_or_listed
+    :effect(_) => wanted.is_dark() or reading.amount == 0 or is_shown_or_listed
+    :strobe => wanted.is_dark() or is_shown_or_listed
     :reset => notes.has(:missed(reading))
     :clear | :closed | :brightness | :primary(_) | :color(_) => true
   }
+}
+
+// A lit lamp doesn't go out, or gain an effect, without a note.
+pub spec fn is_beam_accounted_for(wanted: Look, shown: Look, notes: [Note]) -> Bool {
+  if not wanted.is_dark() {
+    (not shown.is_dark() or notes.has(:brightness)) and every own in shown.readings {
+      if is_extra_effect(own, wanted) { notes.has(:unwanted(own)) }
+    }
+  }
+}
+
+// Whether what a note says is so. Without this, notes on everything would keep the other promises.
+pub spec fn is_warranted(note: Note, substitute: Profile, wanted: Look, shown: Look) -> Bool {
+  match note {
+    :out_of_reach(angle) => wanted.readings.has(angle) and not is_in_reach(angle, substitute)
+    :missed(reading) => wanted.readings.has(reading)
+      and (reading.meaning is :reset
+        or (not wanted.is_dark() and not is_reproduced(reading, shown)))
+    :unwanted(own) =>
+      not wanted.is_dark() and shown.readings.has(own) and is_extra_effect(own, wanted)
+    :brightness | :color => not wanted.is_dark()
+  }
+}
+
+spec fn is_in_reach(angle: Reading, substitute: Profile) -> Bool {
+  any control in substitute.controls {
+    any range in control.ranges {
+      range.meaning == angle.meaning
+        and min(range.start, range.end) <= angle.amount <= max(range.start, range.end)
+    }
+  }
+}
+
+// To within half a degree for an angle, and 5% for anything else.
+spec fn is_reproduced(asked: Reading, shown: Look) -> Bool {
+  any own in shown.readings {
+    miss = (own.amount.units - asked.amount.units).abs()
+    own.meaning == asked.meaning
+      and if asked.meaning is :angle(_) {
+        miss * 2 <= 1_000_000
+      } else {
+        miss * 20 <= asked.amount.units.abs()
+      }
+  }
+}
+
+spec fn is_extra_effect(own: Reading, wanted: Look) -> Bool {
+  own.meaning is :effect(_)
+    and own.amount != 0
+    and every asked in wanted.readings { asked.meaning != own.meaning or asked.amount == 0 }
 }

@@ -1,7 +1,7 @@
 // Translates one lamp's part in one cue.
 import ./encode { encode, has_blackout, has_only_asked_hazards }
 import ./look { Look, decode, shows }
-import ./notes { Note, compare, is_accounted_for }
+import ./notes { Note, compare, is_accounted_for, is_beam_accounted_for, is_warranted }
 import ./profile { Profile }
 
 pub data Translation { wanted: Look, frame: List<u8>, shown: Look, notes: List<Note> }
@@ -18,6 +18,14 @@ pub fn translate(original: Profile, substitute: Profile, frame: [u8]) -> Transla
     every reading in result.wanted.readings {
       is_accounted_for(reading, substitute, result.wanted, result.shown, result.notes)
     }
+  }
+
+  claim if succeeds {
+    is_beam_accounted_for(result.wanted, result.shown, result.notes)
+  }
+
+  claim if succeeds {
+    every note in result.notes { is_warranted(note, substitute, result.wanted, result.shown) }
   }
 
   claim if has_blackout(substitute) { fails == not is_described(original, frame) }
