@@ -73,6 +73,7 @@ pub spec fn Choice.suits(self, profile: Profile) -> Bool {
 pub fn nearest(profile: Profile, meaning: Meaning, amount: Amount) -> Choice? {
   claim if result is some(choice) { choice.suits(profile) and choice.reading.meaning == meaning }
   claim every control in profile.controls { is_as_near(result, control.ranges, meaning, amount) }
+  claim if result is some(choice) { is_nearest(profile, choice.reading, amount) }
 
   var best: Choice? = none
   for index, control in profile.controls {
@@ -86,6 +87,19 @@ pub fn nearest(profile: Profile, meaning: Meaning, amount: Amount) -> Choice? {
   }
 
   best
+}
+
+// Whether no value with this reading's meaning is nearer to the amount, by more than a millionth.
+pub spec fn is_nearest(profile: Profile, own: Reading, amount: Amount) -> Bool {
+  every control in profile.controls {
+    every range in control.ranges {
+      every value: u16 {
+        if range.meaning == own.meaning and range.has(value) {
+          distance(own.amount, amount) <= distance(range.amount_at(value), amount) + 1
+        }
+      }
+    }
+  }
 }
 
 // Whether there's a choice that's at least as near as any that these ranges offer.
@@ -114,6 +128,12 @@ pub fn Draft.aim(edit self, meaning: Meaning, amount: Amount) {
   claim if (old @look).is_steady() { @look.is_steady() }
   claim if meaning is :closed and @profile.offers(:closed) { @look.is_dark() }
   claim if meaning is :brightness and amount == 0 and @profile.dims_to_zero() { @look.is_dark() }
+
+  // It only changes a control that has this meaning.
+  claim every i, control in @profile.controls {
+    control.ranges.any(range => range.meaning == meaning)
+      or @look.readings[i] == (old @look).readings[i]
+  }
 
   if nearest(@profile, meaning, amount) is some(choice) { @apply(choice) }
 }

@@ -1,8 +1,8 @@
 // Chooses the substitute's values for a look.
-import ./draft { Draft, intrusion, nearest }
-import ./look { Look, percent, shows }
+import ./draft { Draft, intrusion, is_nearest, nearest }
+import ./look { Look, Reading, percent, shows }
 import ./profile { Profile }
-import ./range { Filter, Primary, distance }
+import ./range { Filter, Meaning, Primary, distance }
 import ./tint { Tint }
 
 pub data Encoded { frame: List<u8>, look: Look }
@@ -22,11 +22,42 @@ pub spec fn has_only_asked_hazards(shown: Look, wanted: Look) -> Bool {
   }
 }
 
+// Lit or dark, each axis that nothing competes for is as near as the substitute can get.
+pub spec fn is_aimed(substitute: Profile, wanted: Look, shown: Look) -> Bool {
+  every asked in wanted.readings {
+    if is_uncontested_angle(substitute, wanted, asked) { has_nearest(substitute, shown, asked) }
+  }
+}
+
+spec fn has_nearest(substitute: Profile, shown: Look, asked: Reading) -> Bool {
+  any own in shown.readings {
+    own.meaning == asked.meaning and is_nearest(substitute, own, asked.amount)
+  }
+}
+
+// The show gives this axis one angle, and the substitute has the axis on controls of its own.
+spec fn is_uncontested_angle(substitute: Profile, wanted: Look, asked: Reading) -> Bool {
+  asked.meaning is :angle(_)
+    and every other in wanted.readings { other.meaning != asked.meaning or other == asked }
+    and has_own_controls(substitute, asked.meaning)
+}
+
+spec fn has_own_controls(profile: Profile, axis: Meaning) -> Bool {
+  profile.offers(axis) and every control in profile.controls {
+    if control.ranges.any(range => range.meaning == axis) {
+      every range in control.ranges {
+        range.meaning == axis or range.meaning is :clear | :strobe | :reset
+      }
+    }
+  }
+}
+
 // Where two things need the same control, the later step wins, so the most important come last.
 pub fn encode(substitute: Profile, wanted: Look) -> Encoded {
   claim if succeeds { shows(substitute, result.frame, result.look) }
   claim if succeeds and wanted.is_dark() { result.look.is_dark() }
   claim if succeeds { has_only_asked_hazards(result.look, wanted) }
+  claim if succeeds { is_aimed(substitute, wanted, result.look) }
   claim if not wanted.is_dark() or has_blackout(substitute) { succeeds }
 
   var draft = Draft.at_rest(substitute)
@@ -45,6 +76,14 @@ pub fn encode(substitute: Profile, wanted: Look) -> Encoded {
 
 spec fn stays_steady(earlier: Draft, later: Draft) -> Bool {
   later.profile == earlier.profile and if earlier.look.is_steady() { later.look.is_steady() }
+}
+
+spec fn keeps_angles(earlier: Draft, later: Draft) -> Bool {
+  every i, own in earlier.look.readings {
+    if own.meaning is :angle(_) and has_own_controls(earlier.profile, own.meaning) {
+      later.look.readings.get(i) == own
+    }
+  }
 }
 
 fn mixes_color(profile: Profile) -> Bool {
@@ -102,15 +141,27 @@ fn set_effects(edit draft: Draft, wanted: Look) {
 
 fn set_angles(edit draft: Draft, wanted: Look) {
   claim stays_steady(old draft, draft)
+  claim is_aimed(draft.profile, wanted, draft.look)
 
-  for reading in wanted.readings {
+  for at, reading in wanted.readings {
+    invariant stays_steady(old draft, draft)
+    invariant every asked in wanted.readings[..at] {
+      if is_uncontested_angle(draft.profile, wanted, asked) { is_set(draft, asked) }
+    }
+
     if reading.meaning is :angle(_) { draft.aim(reading.meaning, reading.amount) }
   }
+}
+
+spec fn is_set(draft: Draft, asked: Reading) -> Bool {
+  nearest(draft.profile, asked.meaning, asked.amount) is some(choice)
+    and draft.look.readings.get(choice.control) == choice.reading
 }
 
 // The dimmer makes up for a color that passes more or less light than the show's.
 fn set_brightness(edit draft: Draft, wanted: Look) {
   claim stays_steady(old draft, draft)
+  claim keeps_angles(old draft, draft)
 
   passed = draft.look.tint().peak()
   draft.aim(
@@ -125,6 +176,7 @@ fn set_strobes(edit draft: Draft, wanted: Look) {
   proved require draft.look.is_steady() and not wanted.is_dark()
   claim draft.profile == old draft.profile
   claim has_only_asked_hazards(draft.look, wanted)
+  claim keeps_angles(old draft, draft)
 
   for reading in wanted.readings {
     if reading.meaning is not :strobe { continue }
@@ -143,6 +195,7 @@ pub spec fn has_blackout(profile: Profile) -> Bool {
 // a fade to black stays a fade and a snap stays a snap.
 fn black_out(edit draft: Draft, wanted: Look) {
   claim stays_steady(old draft, draft)
+  claim keeps_angles(old draft, draft)
   claim if succeeds { draft.look.is_dark() }
   claim if has_blackout(draft.profile) { succeeds }
 

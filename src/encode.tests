@@ -17,6 +17,12 @@ test "an angle that's out of reach stops at the limit" {
   expect frame_for(house_spot(), Spot { pan: 65535, tilt: 65535 })[3..7] == [255, 0, 255, 0]
 }
 
+test "a dark cue still sets the angles for the next one" {
+  dark = each(Spot { dimmer: 0 }, Spot { shutter: 0 })
+  expect frame_for(house_spot(), Spot { ..dark, pan: 0xcccc, tilt: 0x3333 })[3..7]
+    == [0xf3, 0xde, 0x32, 0x40]
+}
+
 test "an axis that the show doesn't use rests in the middle" {
   zoom = lamp(["<angle axis='zoom' from='0' to='200' start='10' end='40'/>"])
   expect frame_for(zoom, Spot {}) == [100]

@@ -50,6 +50,14 @@ pub fn Range.amount_at(self, value: u16) -> Amount {
   claim if value == @first { result == @start }
   claim if value == @last { result == @end }
 
+  // It's less than a millionth from the straight line.
+  claim if @first < @last {
+    (
+      (result.units - @start.units) * (@last - @first)
+        - (@end.units - @start.units) * (value - @first)
+    ).abs() < @last - @first
+  }
+
   if @start == @end { return @start }
   rise = (@end.units - @start.units) * Int(value - @first) / Int(@last - @first)
   Amount.units(@start.units + rise)
@@ -68,6 +76,13 @@ pub fn Range.value_for(self, amount: Amount) -> u16 {
   claim @has(result)
   claim if amount <= min(@start, @end) { @amount_at(result) == min(@start, @end) }
   claim if amount >= max(@start, @end) { @amount_at(result) == max(@start, @end) }
+
+  // `amount_at` drops what's beyond the sixth place, which can tip a near tie by one millionth.
+  claim every value: u16 {
+    if @has(value) {
+      distance(@amount_at(result), amount) <= distance(@amount_at(value), amount) + 1
+    }
+  }
 
   if @start == @end { return @usual_value() }
   span = distance(@start, @end)
