@@ -10,13 +10,36 @@ import ./translation { Translation }
 // For each cue, its items and the lamps that each applies to, all in the order they were added.
 pub type Checklist { cues: Map<Text, Map<Text, Set<Text>>> = Map() }
 
-pub fn Checklist.new() -> Checklist { Checklist {} }
+pub fn Checklist.new() -> Checklist {
+  claim every cue: Text, lamp: Text, item: Text { not result.lists(cue, lamp, item) }
 
-pub fn Checklist.add(edit self, cue: Str, lamp: Str, translation: Translation) {
-  for note in translation.notes {
-    item = describe(note, translation.wanted, translation.shown)
+  Checklist {}
+}
+
+pub spec fn Checklist.lists(self, cue: Str, lamp: Str, item: Str) -> Bool {
+  @cues.get(cue) is some(items) and items.get(item) is some(lamps) and lamps.has(lamp)
+}
+
+pub fn Checklist.add(edit self, cue: Str, lamp: Str, items: [Text]) {
+  // It gains these items under this cue and lamp, and nothing else changes.
+  claim every c: Text, l: Text, item: Text {
+    @lists(c, l, item)
+      == ((old self).lists(c, l, item) or (c == cue and l == lamp and items.has(item)))
+  }
+
+  for item in items {
     @cues.get_or_insert(cue, Map()).get_or_insert(item, Set()).add(lamp)
   }
+}
+
+// Words each of a translation's notes.
+pub fn items_for(translation: Translation) -> List<Text> {
+  claim result.size == translation.notes.size
+  claim every i, note in translation.notes {
+    result[i] == describe(note, translation.wanted, translation.shown)
+  }
+
+  translation.notes.map(note => describe(note, translation.wanted, translation.shown))
 }
 
 pub fn Checklist.cue_count(self) -> Int { @cues.size }

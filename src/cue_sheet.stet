@@ -7,6 +7,10 @@ pub data Row { line: Int, cue: Text, lamp: Text, labels: List<Text>, frame: List
 pub data InvalidSheet { reason: Text }
 
 pub fn read(text: Str, channel_count: Size) -> Sheet {
+  claim if succeeds {
+    every row in result.rows { row.frame.size == channel_count }
+  }
+
   {
     var reader = csv.named_reader(text, ',')
     columns = Columns.of(reader.names, channel_count)

@@ -1,6 +1,6 @@
 // Translates between generated lamps, with any mix of ranges on any control, and judges the new
 // bytes with a plain model. The model calls none of the program's decoding.
-import ./checklist { Checklist }
+import ./checklist { Checklist, items_for }
 import ./encode { CannotGoDark }
 import ./notes { Note }
 import ./profile { Control, Profile }
@@ -158,7 +158,7 @@ test "the new bytes keep the rules, and every difference is noted" (
     == before.pans.count(pan => pan.abs() > reach)
 
   var checklist = Checklist.new()
-  checklist.add("7", "a", translation)
+  checklist.add("7", "a", items_for(translation))
   expect checklist.text(original, substitute).lines().count(line => line == "Cue 7")
     == min(notes.size, 1)
 

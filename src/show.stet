@@ -1,5 +1,5 @@
 // Translates a whole show.
-import ./checklist { Checklist }
+import ./checklist { Checklist, items_for }
 import ./cue_sheet { InvalidSheet, Row, Sheet }
 import ./encode { CannotGoDark }
 import ./look { UnknownValue }
@@ -8,9 +8,53 @@ import ./translation { translate }
 
 pub data Show { cues: Sheet, checklist: Checklist }
 
-// One row that can't be translated refuses the show, so that no cue goes missing unnoticed.
 pub fn translate_show(original: Profile, substitute: Profile, cues: Str) -> Show {
-  sheet = cue_sheet.read(cues, original.channel_count)
+  claim if succeeds {
+    cue_sheet.read(cues, original.channel_count) returns sheet
+      and is_translation(original, substitute, sheet, result)
+  }
+
+  translate_sheet(original, substitute, cue_sheet.read(cues, original.channel_count))
+}
+
+// There's one new row for each old one, in order, and only its channels have changed. Each of a
+// row's notes is on the checklist, under that row's cue and lamp.
+spec fn is_translation(original: Profile, substitute: Profile, sheet: Sheet, show: Show) -> Bool {
+  show.cues.label_headings == sheet.label_headings
+    and show.cues.channel_count == substitute.channel_count
+    and show.cues.rows.size == sheet.rows.size
+    and every i, row in sheet.rows {
+      row.frame.size == original.channel_count
+        and translate(original, substitute, row.frame) returns translation
+        and show.cues.rows[i] == Row { ..row, frame: translation.frame }
+        and items_for(translation) returns _
+        and every item in items_for(translation) { show.checklist.lists(row.cue, row.lamp, item) }
+    }
+}
+
+// One row that can't be translated refuses the show, so that no cue goes missing unnoticed.
+fn translate_sheet(original: Profile, substitute: Profile, sheet: Sheet) -> Show {
+  proved require every row in sheet.rows { row.frame.size == original.channel_count }
+  claim if succeeds { is_translation(original, substitute, sheet, result) }
+  claim if fails {
+    any row in sheet.rows { not (translate(original, substitute, row.frame) returns _) }
+  }
+
+  // Nothing is listed under a cue or a lamp that it doesn't belong to.
+  claim if succeeds {
+    every cue: Text, lamp: Text, item: Text {
+      if result.checklist.lists(cue, lamp, item) {
+        any row in sheet.rows {
+          row.cue == cue
+            and row.lamp == lamp
+            and translate(original, substitute, row.frame) returns translation
+            and items_for(translation) returns _
+            and items_for(translation).has(item)
+        }
+      }
+    }
+  }
+
   var rows = List<Row>(), checklist = Checklist.new()
   for row in sheet.rows {
     translation = translate(original, substitute, row.frame) catch e {
@@ -23,7 +67,7 @@ pub fn translate_show(original: Profile, substitute: Profile, cues: Str) -> Show
       fail InvalidSheet { reason: "line {row.line}: cue {row.cue}, lamp {row.lamp}: {problem}" }
     }
 
-    checklist.add(row.cue, row.lamp, translation)
+    checklist.add(row.cue, row.lamp, items_for(translation))
     rows.push(Row { ..row, frame: translation.frame })
   }
 
