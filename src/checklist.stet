@@ -45,6 +45,19 @@ pub fn items_for(translation: Translation) -> List<Text> {
 pub fn Checklist.cue_count(self) -> Int { @cues.size }
 
 pub fn Checklist.text(self, original: Profile, substitute: Profile) -> Text {
+  // Each line is printed once, in order, and a name from a file can't start a line of its own.
+  claim is_printed(@lines(original, substitute), result)
+
+  print_lines(@lines(original, substitute))
+}
+
+fn Checklist.lines(self, original: Profile, substitute: Profile) -> List<Text> {
+  claim every cue: Text, lamp: Text, item: Text {
+    if @lists(cue, lamp, item) {
+      is_under(result, "Cue {cue}", item_line(@cues[cue][item], item))
+    }
+  }
+
   var lines: List<Text> = ["Rehearsal checklist: {substitute.name} in place of {original.name}"]
   for axis in unused_axes(original, substitute) {
     lines += ["", "[ ] The show never sets {axis}, so check where it rests."]
@@ -52,12 +65,94 @@ pub fn Checklist.text(self, original: Profile, substitute: Profile) -> Text {
 
   if @cues.is_empty() { lines += ["", "No cue needed an approximation."] }
   for cue, items in @cues {
-    lines += ["", "Cue {cue}"]
-    for item, lamps in items { lines.push("  [ ] {lamps.keys().join(", ")}: {item}") }
+    invariant every done, listed in @cues {
+      _rest.has(done)
+        or every item, lamps in listed { is_under(lines, "Cue {done}", item_line(lamps, item)) }
+    }
+
+    section = cue_section(cue, items)
+    proof sections_join(lines, section)
+    lines += section
   }
 
-  // A name from a file can't start a line of its own.
-  lines.map(line => printf.replace_control_chars(line) + "\n").join("")
+  lines
+}
+
+fn cue_section(cue: Str, items: Map<Text, Set<Text>>) -> List<Text> {
+  claim every item, lamps in items { is_under(result, "Cue {cue}", item_line(lamps, item)) }
+
+  var lines: List<Text> = ["", "Cue {cue}"]
+  for item, lamps in items {
+    invariant lines.size >= 2 and lines[1] == "Cue {cue}"
+    invariant every at in 2..lines.size { lines[at].starts_with("  [ ] ") }
+    invariant every done, listed in items {
+      _rest.has(done) or any at in 2..lines.size { lines[at] == item_line(listed, done) }
+    }
+
+    lines.push(item_line(lamps, item))
+  }
+
+  lines
+}
+
+proof fn sections_join(first: [Text], second: [Text]) {
+  claim every heading: Text, line: Text {
+    if is_under(first, heading, line) or is_under(second, heading, line) {
+      is_under(first + second, heading, line)
+    }
+  }
+}
+
+// Whether the line comes after the heading, with nothing but other items between them.
+spec fn is_under(lines: [Text], heading: [u8], line: [u8]) -> Bool {
+  any top in 0..lines.size {
+    lines[top] == heading and any at in top + 1..lines.size {
+      lines[at] == line and every between in top + 1..at { lines[between].starts_with("  [ ] ") }
+    }
+  }
+}
+
+fn item_line(lamps: Set<Text>, item: Str) -> Text {
+  claim result.starts_with("  [ ] ") and result.ends_with(item)
+  claim every lamp in lamps { result.contains(lamp) }
+
+  "  [ ] {lamps.keys().join(", ")}: {item}"
+}
+
+spec fn is_printed(lines: [Text], text: [u8]) -> Bool {
+  printed = text.parts('\n')
+  (text.is_empty() or text[text.size - 1] == '\n')
+    and printed.size == lines.size + 1
+    and every i, line in lines { printed[i] == printf.replace_control_chars(line) }
+}
+
+fn print_lines(lines: [Text]) -> Text {
+  claim is_printed(lines, result)
+
+  var text = ""
+  for at, line in lines {
+    invariant is_printed(lines[..at], text)
+
+    safe = printf.replace_control_chars(line)
+    proof line_is_added(text, safe)
+    text.add(safe)
+    text.push('\n')
+  }
+
+  text
+}
+
+proof fn line_is_added(text: [u8], line: [u8]) {
+  require not line.has('\n'), text.is_empty() or text[text.size - 1] == '\n'
+  claim (text + line + ['\n']).parts('\n')
+    == text.parts('\n')[..text.parts('\n').size - 1] + [line, []]
+
+  parts_join(text + line, '\n', [])
+  parts_one(line, '\n')
+  if not text.is_empty() {
+    parts_join(text[..text.size - 1], '\n', line)
+    parts_join(text[..text.size - 1], '\n', [])
+  }
 }
 
 fn unused_axes(original: Profile, substitute: Profile) -> Set<Text> {
