@@ -11,21 +11,106 @@ pub fn read(text: Str, channel_count: Size) -> Sheet {
     every row in result.rows { row.frame.size == channel_count }
   }
 
+  claim if succeeds {
+    result.channel_count == channel_count and is_read_from(result, text)
+  }
+
   {
     var reader = csv.named_reader(text, ',')
     columns = Columns.of(reader.names, channel_count)
     var rows = List<Row>()
-    while reader.next() { rows.push(columns.read_row(reader.row, reader.line)) }
+    spec table = cells_in(text)
+    while reader.next() {
+      invariant table.size > rows.size and table[0] == reader.names.map(name => name.bytes)
+      invariant csv.table_of(reader.remaining(), ',') == table[rows.size + 1..]
+      invariant reader.separator_byte() == ','
+        and not reader.is_exact()
+        and columns.fits(reader.names, channel_count)
+      invariant every i, row in rows {
+        row.frame.size == channel_count and columns.gives(row, table[i + 1])
+      }
+
+      rows.push(columns.read_row(reader.row, reader.line))
+    }
+
     Sheet { label_headings: columns.labels.map(at => reader.names[at]), channel_count, rows }
   } catch csv.ParseError(e) {
     fail InvalidSheet { reason: "{e}" }
   }
 }
 
+type Cells = List<List<u8>>
+
+// The cells on each line of a CSV file, as the csv library defines them.
+spec fn cells_in(text: [u8]) -> List<Cells> { csv.table_of(csv.without_bom(text, true), ',') }
+
+// There's a row for each line below the headings, in order. Its cue, its lamp and each channel come
+// from the column with that heading, and every other cell is kept under its own.
+spec fn is_read_from(sheet: Sheet, text: [u8]) -> Bool {
+  table = cells_in(text)
+  table.size == sheet.rows.size + 1 and every i, row in sheet.rows {
+    (headings, cells) = (table[0], table[i + 1])
+    has_cell(headings, cells, "cue", row.cue)
+      and has_cell(headings, cells, "lamp", row.lamp)
+      and every channel, value in row.frame {
+        any at, heading in headings {
+          is_headed(heading, signed_decimal(channel + 1))
+            and cells.get(at) is some(cell)
+            and cell.trim().parse_digits(10) == Int(value)
+        }
+      }
+      and every at, heading in headings {
+        (any channel in 0..sheet.channel_count { is_headed(heading, signed_decimal(channel + 1)) })
+          or any k, label in row.labels {
+            sheet.label_headings.get(k) is some(kept)
+              and kept == heading
+              and cells.get(at) is some(cell)
+              and cell == label
+          }
+      }
+  }
+}
+
+spec fn has_cell(headings: [List<u8>], cells: [List<u8>], name: [u8], value: [u8]) -> Bool {
+  any at, heading in headings {
+    is_headed(heading, name) and cells.get(at) is some(cell) and cell.trim() == value
+  }
+}
+
+spec fn is_headed(heading: [u8], name: [u8]) -> Bool { heading.trim().equals_no_case_ascii(name) }
+
 // Where each thing is in a row.
 type Columns { cue: Int, lamp: Int, labels: List<Int>, channels: List<Int> }
 
+spec fn Columns.fits(self, headings: [Text], channel_count: Int) -> Bool {
+  0 <= @cue < headings.size
+    and is_headed(headings[@cue], "cue")
+    and 0 <= @lamp < headings.size
+    and is_headed(headings[@lamp], "lamp")
+    and @channels.size == channel_count
+    and every channel, at in @channels {
+      0 <= at < headings.size and is_headed(headings[at], signed_decimal(channel + 1))
+    }
+    and every at in @labels { 0 <= at < headings.size }
+    and every at in 0..headings.size { @channels.has(at) or @labels.has(at) }
+}
+
+spec fn Columns.gives(self, row: Row, cells: [List<u8>]) -> Bool {
+  cells.get(@cue) is some(cue)
+    and cue.trim() == row.cue
+    and cells.get(@lamp) is some(lamp)
+    and lamp.trim() == row.lamp
+    and row.frame.size == @channels.size
+    and row.labels.size == @labels.size
+    and every channel, at in @channels {
+      cells.get(at) is some(cell) and cell.trim().parse_digits(10) == Int(row.frame[channel])
+    }
+    and every k, at in @labels { cells.get(at) is some(cell) and cell == row.labels[k] }
+}
+
 fn Columns.of(headings: [Text], channel_count: Size) -> Columns {
+  claim if succeeds { result.fits(headings, channel_count) }
+
   cue = find_column(headings, "cue")
   lamp = find_column(headings, "lamp")
   channels = channel_headings(channel_count).map(heading => find_column(headings, heading))
@@ -48,12 +133,18 @@ fn Columns.of(headings: [Text], channel_count: Size) -> Columns {
 fn channel_headings(count: Size) -> List<Text> { List.filled_by(count, channel => "{channel + 1}") }
 
 fn find_column(headings: [Text], name: Str) -> Int {
+  claim if succeeds {
+    0 <= result < headings.size and is_headed(headings[result], name)
+  }
+
   found = headings.map(heading => heading.trim().equals_no_case_ascii(name))
   if found.find(true) is some(at) and not found[at + 1..].has(true) { return at }
   fail InvalidSheet { reason: "there has to be one column headed {name}" }
 }
 
 fn Columns.read_row(self, cells: [Text], line: Int) -> Row {
+  claim if succeeds { @gives(result, cells.map(cell => cell.bytes)) }
+
   cue = cells[@cue].trim()
   lamp = cells[@lamp].trim()
   if cue.is_empty() or lamp.is_empty() {
