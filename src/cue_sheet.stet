@@ -110,6 +110,9 @@ spec fn Columns.gives(self, row: Row, cells: [List<u8>]) -> Bool {
 
 fn Columns.of(headings: [Text], channel_count: Size) -> Columns {
   claim if succeeds { result.fits(headings, channel_count) }
+  claim if succeeds {
+    result.labels.size > 0 and every at in result.labels { headings[at].trim().to_int() is none }
+  }
 
   cue = find_column(headings, "cue")
   lamp = find_column(headings, "lamp")
@@ -166,11 +169,60 @@ fn Columns.read_row(self, cells: [Text], line: Int) -> Row {
 fn read_byte(cell: Str) -> u8? { u8.of(try cell.trim().parse_digits(10)) }
 
 pub fn Sheet.text(self) -> Text {
+  proved require @is_even()
+  claim is_written_as(self, result)
+
   var writer = csv.Writer.for_programs(',', line_ending: :lf)
-  writer.write_row(@label_headings + channel_headings(@channel_count))
-  for row in @rows {
-    writer.write_row(row.labels + row.frame.map(value => "{value}"))
+  headings = @label_headings + channel_headings(@channel_count)
+  writer.write_row(headings)
+  spec var table: List<List<Text>> = [headings]
+  proof csv.written_table_grows(writer.pending_text(), "", table, 0, writer)
+  for at, row in @rows {
+    invariant table.size == at + 1 and table[0] == headings and csv.has_valid_row_sizes(table)
+    invariant csv.is_written_table(writer.pending_text(), table, ',', false)
+    invariant not writer.escapes_formulas()
+      and writer.separator_byte() == ','
+      and writer.is_between_rows()
+    invariant every i in 0..at {
+      table[i + 1].size == headings.size
+        and holds_row(table[i + 1].map(cell => cell.bytes), @rows[i])
+    }
+
+    cells = row.labels + row.frame.map(value => "{value}")
+    spec before = writer.pending_text()
+    writer.write_row(cells)
+    spec table += [cells]
+    proof csv.written_table_grows(writer.pending_text(), before, table, at + 1, writer)
   }
 
+  proof csv.written_table_reads_back(writer.pending_text(), table, ',', false)
   writer.take_text()
+}
+
+// There's at least one label, and every row has a cell for each column.
+pub spec fn Sheet.is_even(self) -> Bool {
+  0 < @label_headings.size and every row in @rows {
+    row.labels.size == @label_headings.size and row.frame.size == @channel_count
+  }
+}
+
+// A CSV reader finds the headings, and then one line for each row, in order.
+pub spec fn is_written_as(sheet: Sheet, text: [u8]) -> Bool {
+  table = cells_in(text)
+  table.size == sheet.rows.size + 1
+    and table[0].size == sheet.label_headings.size + sheet.channel_count
+    and (every at, heading in sheet.label_headings { table[0][at] == heading })
+    and (every channel in 0..sheet.channel_count {
+      table[0][sheet.label_headings.size + channel] == signed_decimal(channel + 1)
+    })
+    and every i, row in sheet.rows { holds_row(table[i + 1], row) }
+}
+
+// The labels, and then each channel as a whole number.
+spec fn holds_row(cells: [List<u8>], row: Row) -> Bool {
+  cells.size == row.labels.size + row.frame.size
+    and (every at, label in row.labels { cells[at] == label })
+    and every channel, value in row.frame {
+      cells[row.labels.size + channel] == signed_decimal(value)
+    }
 }

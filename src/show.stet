@@ -9,6 +9,7 @@ import ./translation { translate }
 pub data Show { cues: Sheet, checklist: Checklist }
 
 pub fn translate_show(original: Profile, substitute: Profile, cues: Str) -> Show {
+  claim if succeeds { result.cues.is_even() }
   claim if succeeds {
     cue_sheet.read(cues, original.channel_count) returns sheet
       and is_translation(original, substitute, sheet, result)
@@ -34,7 +35,8 @@ spec fn is_translation(original: Profile, substitute: Profile, sheet: Sheet, sho
 
 // One row that can't be translated refuses the show, so that no cue goes missing unnoticed.
 fn translate_sheet(original: Profile, substitute: Profile, sheet: Sheet) -> Show {
-  proved require every row in sheet.rows { row.frame.size == original.channel_count }
+  proved require sheet.channel_count == original.channel_count and sheet.is_even()
+  claim if succeeds { result.cues.is_even() }
   claim if succeeds { is_translation(original, substitute, sheet, result) }
   claim if fails {
     any row in sheet.rows { not (translate(original, substitute, row.frame) returns _) }
