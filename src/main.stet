@@ -20,6 +20,10 @@ Options is cli.Cli {
   original as "ORIGINAL", substitute as "SUBSTITUTE", cues as "CUES", out as "OUT"
 }
 
+// Nothing is written or removed in any other way.
+claim never uses files except [files.read, save]
+claim never uses save except [run]
+
 // Each holds the message for the user.
 type Failure = invalid_input(Text) | cannot_start(Text) | write_failed(Text)
 
@@ -32,9 +36,17 @@ fn read_profile(file: cli.File) -> Profile {
   profile_xml.read(document) catch e { fail Failure.invalid_input("{file}: {e.reason}") }
 }
 
+fn cues_path(out: Path) -> Path { "{out}/cues.csv" }
+fn checklist_path(out: Path) -> Path { "{out}/checklist.txt" }
+
 fn refuse_to_overwrite(input: cli.File, out: Path) {
-  for name in ["cues.csv", "checklist.txt"] {
-    is_input = io.is_same_file(input.path(), "{out}/{name}") catch e {
+  claim if succeeds {
+    io.is_same_file(input.path(), cues_path(out)) returned false
+      and io.is_same_file(input.path(), checklist_path(out)) returned false
+  }
+
+  for output in [cues_path(out), checklist_path(out)] {
+    is_input = io.is_same_file(input.path(), output) catch e {
       fail Failure.cannot_start(e.unquoted())
     }
 
@@ -47,14 +59,43 @@ fn refuse_to_overwrite(input: cli.File, out: Path) {
 // The old cues go first and the new ones come last. So wherever a run stops, cues.csv is never
 // beside another run's checklist.
 fn save(out: Path, cues: Str, checklist: Str) {
+  claim if succeeds {
+    io.save(checklist_path(out), checklist.bytes, _) returned _
+      and io.save(cues_path(out), cues.bytes, _) returned _
+  }
+
+  // No other file is touched, so the check on these two covers every input.
+  claim never uses files except [io.make_folders, io.lock, io.remove, io.save]
+  claim before io.remove(path, _) { path == cues_path(out) }
+  claim before io.save(path, _, _) { path == cues_path(out) or path == checklist_path(out) }
+
   io.make_folders(out)
   _lock = io.lock("{out}/")
-  io.remove("{out}/cues.csv")
-  io.save("{out}/checklist.txt", checklist)
-  io.save("{out}/cues.csv", cues)
+  io.remove(cues_path(out))
+  io.save(checklist_path(out), checklist)
+  io.save(cues_path(out), cues)
 }
 
 fn run(options: Options) {
+  claim if succeeds { save returned _ }
+
+  // Nothing is saved until each input is known not to be in the way.
+  claim before save(folder, _, _) {
+    refuse_to_overwrite(options.original, folder) returned _
+      and refuse_to_overwrite(options.substitute, folder) returned _
+      and refuse_to_overwrite(options.cues, folder) returned _
+  }
+
+  // What's saved is one translation's cues and checklist, from the first profile to the second.
+  claim before save(_, new_cues, checklist) {
+    any translate_show(from, to, _) returned translated {
+      read_profile(options.original) returned from
+        and read_profile(options.substitute) returned to
+        and new_cues == translated.cues.text()
+        and checklist == translated.checklist.text(from, to)
+    }
+  }
+
   original = read_profile(options.original)
   substitute = read_profile(options.substitute)
   bytes = read_file(options.cues)
