@@ -49,6 +49,11 @@ pub type Profile {
     every j in 0..i { not @controls[i].shares_channel(@controls[j]) }
   }
 
+  // So no channel of a frame is left at a value whose meaning is unknown.
+  claim every channel in 0..@channel_count {
+    @controls.any(control => control.has_channel(channel))
+  }
+
   // A value has at most one meaning, so no strobe or reset can hide behind another range.
   claim every control in @controls { control.has_ordered_ranges() }
   claim every control in @controls {
@@ -61,6 +66,10 @@ pub type Profile {
 pub data InvalidProfile { reason: Text }
 
 pub fn Profile.new(name: Str, channel_count: Size, controls: [Control]) -> Profile {
+  claim if succeeds {
+    result.channel_count == channel_count and result.controls == controls
+  }
+
   for i, control in controls {
     if control.problem(channel_count) is some(problem) {
       fail InvalidProfile { reason: "control \"{control.name}\": {problem}" }

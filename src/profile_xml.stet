@@ -11,6 +11,16 @@ const levels = 3
 
 pub fn read(document: [u8]) -> Profile {
   fixture = XmlTree.parse(document, levels) catch e { fail InvalidProfile { reason: e.reason } }
+  read_fixture(fixture)
+}
+
+fn read_fixture(fixture: Element) -> Profile {
+  claim if succeeds {
+    has_number(fixture, "channels", result.channel_count)
+      and result.controls.size == fixture.children.size
+      and every i, element in fixture.children { is_control(element, result.controls[i]) }
+  }
+
   var attributes = Attributes.of(fixture, "fixture")
   name = attributes.name("name")
   channel_count = attributes.whole_number("channels", 1, 512)
@@ -25,11 +35,60 @@ pub fn read(document: [u8]) -> Profile {
   Profile.new(name, channel_count, controls)
 }
 
+// The control is on the channels that the element gives, and has its ranges and no others.
+spec fn is_control(element: Element, control: Control) -> Bool {
+  has_number(element, "channel", control.coarse + 1)
+    and (if control.fine is some(fine) {
+      has_number(element, "fine", fine + 1)
+    } else {
+      not element.attributes.has("fine")
+    })
+    and (every child in element.children {
+      any range in control.ranges { is_range(child, range) }
+    })
+    and every range in control.ranges {
+      any child in element.children { is_range(child, range) }
+    }
+}
+
+// Every rule about hazards and darkness depends on these tags being read as what they say.
+spec fn is_range(element: Element, range: Range) -> Bool {
+  has_scale = has_amount(element, "start", range.start) and has_amount(element, "end", range.end)
+  has_number(element, "from", range.first)
+    and has_number(element, "to", range.last)
+    and match range.meaning {
+      :reset => element.tag == "reset"
+      :strobe => element.tag == "strobe" and has_scale
+      :closed => element.tag == "closed"
+      :clear => element.tag == "open" or element.tag == "idle"
+      :brightness => element.tag == "brightness" and has_scale
+      :angle(_) => element.tag == "angle" and has_scale
+      :primary(primary) => element.tag == primary.name and has_scale
+      :color(_) => element.tag == "color"
+      :effect(_) => element.tag == "effect"
+        and (has_scale
+          or (range.start == 100
+            and range.end == 100
+            and not element.attributes.has("start")
+            and not element.attributes.has("end")))
+    }
+}
+
+spec fn has_number(element: Element, key: Str, number: Int) -> Bool {
+  element.attributes.get(key) is some(text) and parsed_int(text.trim()) == number
+}
+
+spec fn has_amount(element: Element, key: Str, amount: Amount) -> Bool {
+  element.attributes.get(key) is some(text) and Number.read(text.trim()) == Number(amount)
+}
+
 fn mixes(control: Control, primary: Primary) -> Bool {
   control.ranges.any(range => range.meaning == :primary(primary))
 }
 
 fn read_control(element: Element) -> Control {
+  claim if succeeds { is_control(element, result) }
+
   var attributes = Attributes.of(element, "control")
   name = attributes.name("name")
   {
@@ -44,6 +103,8 @@ fn read_control(element: Element) -> Control {
 }
 
 fn read_range(element: Element) -> Range {
+  claim if succeeds { is_range(element, result) }
+
   var attributes = Attributes.of(element, element.tag)
   meaning = read_meaning(edit attributes)
   first = attributes.whole_number("from", 0, 65535)
