@@ -4,7 +4,9 @@ import csv
 import random { Rng }
 import ./cue_sheet
 import ./lamps
-import ./model_lamps { Lamp, Stage, pick, random_lamp }
+import ./model_lamps {
+  Act, Knob, Lamp, Span, Stage, lamp_of, pick, primaries, random_knob, random_lamp, random_span,
+}
 import ./profile_xml
 import ./show { translate_show }
 
@@ -100,7 +102,98 @@ fn check_safety(before: Stage, after: Stage) {
   }
 }
 
-test "a show keeps its rows, and each new row keeps the rules" (seed: u64) {
+// One lamp's share of a line on the checklist.
+data Item { cue: Text, lamp: Text, text: Text }
+
+fn items_in(checklist: Str) -> List<Item> {
+  var items = List<Item>(), cue = ""
+  for line in checklist.lines() {
+    if line.strip_prefix("Cue ") is some(name) { cue = name }
+    if line.strip_prefix("  [ ] ") is some(rest) and rest.cut_text(": ") is (names, some(text)) {
+      for lamp in names.split_text(", ") { items.push(Item { cue, lamp, text }) }
+    }
+  }
+
+  items
+}
+
+// An item that's due if `excess` is above 0. It begins with `prefix`, then any amount, and then
+// `suffix`. Within the slack of 0, it may be there or not.
+data Due { prefix: Text, amount: F64? = none, suffix: Text = "", excess: F64 = 1.0 }
+
+fn Due.matches(self, text: Str) -> Bool {
+  rest = text.strip_prefix(@prefix) else return false
+  amount = @amount else return rest.starts_with(@suffix)
+  (number, some(_)) = rest.cut_text(@suffix) else return false
+  number.to_float() is some(printed) and (printed - amount).abs() <= 0.0005 + slack
+}
+
+// An effect at 100 is named without its amount.
+fn due_for(act: Act, verdict: Str, excess: F64) -> Due {
+  due = Due { prefix: "", amount: act.amount, suffix: " {verdict}", excess }
+  match act.tag {
+    "angle" => Due { ..due, prefix: "{act.name} ", suffix: "° {verdict}" }
+    "strobe" => Due { ..due, prefix: "strobe at ", suffix: " Hz {verdict}" }
+    _ if act.amount == 100.0 => Due { ..due, prefix: "\"{act.name}\"", amount: none }
+    else => Due { ..due, prefix: "\"{act.name}\" at " }
+  }
+}
+
+fn reaches(lamp: Lamp, angle: Act) -> Bool {
+  lamp.spans().any(span => {
+    (start, end) = span.ends()
+    span.tag == "angle"
+      and span.name.lower_ascii() == angle.name
+      and min(start, end) <= angle.amount <= max(start, end)
+  })
+}
+
+fn is_alike(one: Act, other: Act) -> Bool { one.tag == other.tag and one.name == other.name }
+
+// What NOTES.md says goes on the checklist for one row.
+fn due_items(substitute: Lamp, before: Stage, after: Stage) -> List<Due> {
+  var due = List<Due>()
+  is_lit = before.level() > 0.0
+  for asked in before.acts {
+    if asked.tag == "reset" {
+      due.push(Due { prefix: "the reset isn't sent" })
+    } else if asked.tag == "angle" and not reaches(substitute, asked) {
+      due.push(due_for(asked, "is OUT OF REACH", 1.0))
+    } else if is_lit {
+      misses =
+        after.acts.filter(own => is_alike(own, asked)).map(own => (own.amount - asked.amount).abs())
+      miss = misses.min_by(each_miss => each_miss) else F64.infinity()
+      allowed = if asked.tag == "angle" { 0.5 } else { asked.amount * 0.05 }
+      due.push(due_for(asked, "can't be reproduced", miss - allowed))
+    }
+  }
+
+  if not is_lit { return due }
+  for own in after.acts {
+    if own.tag == "effect" and not before.acts.any(asked => is_alike(own, asked)) {
+      due.push(due_for(own, "can't be taken out", 1.0))
+    }
+  }
+
+  excess = if after.level() == 0.0 { 1.0 } else { (after.level() - before.level()).abs() - 0.01 }
+  due.push(Due { prefix: "brightness ", excess })
+  if after.peak() == 0.0 { return due }
+  shift =
+    [0, 1, 2].sum(i => (after.color[i] / after.peak() - before.color[i] / before.peak()).powi(2))
+  due + [Due { prefix: "color ", excess: shift.sqrt() - 0.05 }]
+}
+
+fn check_items(listed: [Text], due: [Due]) {
+  for item in due {
+    if item.excess > slack { expect listed.any(text => item.matches(text)) }
+  }
+
+  for text in listed {
+    expect due.any(item => item.excess >= -slack and item.matches(text))
+  }
+}
+
+test "a show keeps its rows and the rules, and its checklist has just what's due" (seed: u64) {
   var rng = random.new(seed)
   (from, to) = (random_lamp(edit rng), random_lamp(edit rng))
   rows = random_rows(edit rng, from)
@@ -114,10 +207,52 @@ test "a show keeps its rows, and each new row keeps the rules" (seed: u64) {
   }
 
   new_rows = rows_in(files.cues, to)
+  items = items_in(files.checklist)
   expect new_rows.size == rows.size
+  expect items.all(item => rows.any(row => row.cue == item.cue and row.lamp == item.lamp))
   for i, row in rows {
     expect new_rows[i] == Row { ..row, frame: new_rows[i].frame }
-    check_safety(stage_of(from, row), stage_of(to, new_rows[i]))
+    (before, after) = (stage_of(from, row), stage_of(to, new_rows[i]))
+    check_safety(before, after)
+    listed =
+      items.filter(item => item.cue == row.cue and item.lamp == row.lamp).map(item => item.text)
+    check_items(listed, due_items(to, before, after))
+  }
+}
+
+// It has a shutter, and two channels each for its dimmer, its primaries and every axis.
+fn well_equipped_lamp(edit rng: Rng) -> Lamp {
+  var spans = (primaries + ["brightness"]).map(tag => Span { tag, scale: (0.0, 100.0) })
+  for name in ["pan", "tilt", "zoom"] {
+    spans.push(Span { tag: "angle", name, scale: (270.0, -270.0) })
+  }
+
+  var knobs = spans.map(span => Knob { fine: 0, spans: [Span { ..span, last: 65535 }] })
+  shutter = ["open", "closed", "strobe", "reset"].map(tag => random_span(edit rng, tag))
+  knobs.push(random_knob(edit rng, shutter))
+  lamp_of(edit rng, knobs)
+}
+
+// The rules above would let every cue come out wrong, so long as the checklist said so.
+test "a well-equipped substitute gives the same light at the same angles" (seed: u64) {
+  var rng = random.new(seed)
+  (from, to) = (random_lamp(edit rng), well_equipped_lamp(edit rng))
+  rows = random_rows(edit rng, from)
+  new_rows = rows_in(relight(from, to, sheet_of(edit rng, from, rows)).cues, to)
+  for i, row in rows {
+    (before, after) = (stage_of(from, row), stage_of(to, new_rows[i]))
+    for at in 0..3 {
+      expect (after.dimmer * after.color[at] - before.dimmer * before.color[at]).abs() <= slack
+    }
+
+    for asked in before.acts {
+      if asked.tag != "angle" or before.acts.count(other => is_alike(other, asked)) > 1 { continue }
+
+      // Half a step is 0.0041°.
+      expect after.acts.any(
+        own => is_alike(own, asked) and (own.amount - asked.amount).abs() < 0.0042
+      )
+    }
   }
 }
 

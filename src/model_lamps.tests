@@ -167,9 +167,10 @@ pub fn Lamp.random_frame(self, edit rng: Rng) -> List<u8> {
 
 // An angle, an effect that's on, a strobe or a reset.
 pub data Act { tag: Text, name: Text, amount: F64 }
-pub data Stage { light: [F64; 3] = [1.0, 1.0, 1.0], acts: List<Act> = [] }
+pub data Stage { dimmer: F64 = 1.0, color: [F64; 3] = [1.0, 1.0, 1.0], acts: List<Act> = [] }
 
-pub fn Stage.level(self) -> F64 { max(@light[0], max(@light[1], @light[2])) }
+pub fn Stage.peak(self) -> F64 { max(@color[0], max(@color[1], @color[2])) }
+pub fn Stage.level(self) -> F64 { @dimmer * @peak() }
 
 // It's none if a control's value is in a gap.
 pub fn Lamp.stage(self, frame: [u8]) -> Stage? {
@@ -180,10 +181,11 @@ pub fn Lamp.stage(self, frame: [u8]) -> Stage? {
     span = try knob.spans.first_where(span => span.first <= value <= span.last)
     (start, end) = span.ends()
     amount = start + (end - start) * F64(value - span.first) / F64(max(span.last - span.first, 1))
-    for i, edit light in stage.light {
-      if span.tag == "closed" { light = 0.0 }
-      if span.tag == "brightness" or span.tag == primaries[i] { light *= amount / 100.0 }
-      if span.tag == "color" { light *= F64(span.rgb[i]) / 255.0 }
+    if span.tag == "closed" { stage.dimmer = 0.0 }
+    if span.tag == "brightness" { stage.dimmer *= amount / 100.0 }
+    for i, edit share in stage.color {
+      if span.tag == primaries[i] { share *= amount / 100.0 }
+      if span.tag == "color" { share *= F64(span.rgb[i]) / 255.0 }
     }
 
     if span.tag is "angle" | "strobe" | "reset" or (span.tag == "effect" and amount != 0.0) {
