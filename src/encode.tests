@@ -59,6 +59,23 @@ test "one channel can be the dimmer and the shutter, between a reset and a strob
   expect frame_for(combined, Spot { shutter: 0 }) == [7]
 }
 
+test "a lit lamp's shutter doesn't rest closed, whatever else is on its control" {
+  other = each(
+    "<effect name='dots' from='1' to='1'/>",
+    "<angle axis='zoom' from='1' to='1' start='20' end='20'/>",
+    "<color name='blood' rgb='#330000' from='1' to='1'/>",
+    "<brightness from='1' to='1' start='5' end='5'/>",
+  )
+  expect frame_for(lamp(["<closed from='0' to='0'/>{other}"]), Spot {}) == [1]
+}
+
+test "a second dimmer or primary rests at full" {
+  tags = ["brightness", "red", "green", "blue"]
+  controls = tags.map(tag => "<{tag} from='0' to='255' start='0' end='100'/>")
+  expect frame_for(lamp((controls + controls).map(ranges => ranges[..])), Spot { dimmer: 51 })
+    == [51, 255, 255, 255, 255, 255, 255, 255]
+}
+
 test "a reset isn't passed on" {
   expect frame_for(touring_spot(), Spot { service: 255 })[11] == 0
 }

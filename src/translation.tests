@@ -49,6 +49,11 @@ test "a level that can't be matched is reported, and so is a glow that goes out"
   expect not notes_on(switch, Spot { dimmer: each(u8(0), 253, 255) }).has(:brightness)
 }
 
+test "a color is reported once it's more than 0.05 away" {
+  expect notes_on(house_spot(), Spot { yellow: 12 }) == []        // 0.047 from open white
+  expect notes_on(house_spot(), Spot { yellow: 13 }) == [:color]  // 0.051
+}
+
 test "an effect that can't be taken out is reported" {
   stuck = lamp(["<effect name='dots' from='0' to='255'/>"])
   expect notes_on(stuck, Spot {}).has(:unwanted(effect("dots")))
