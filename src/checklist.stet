@@ -4,7 +4,7 @@ import printf
 import ./look { Look, Reading, percent }
 import ./notes { Note }
 import ./profile { Profile }
-import ./range { Amount, Meaning, Number, Primary }
+import ./range { Amount, Number, Primary, distance }
 import ./translation { Translation }
 
 // For each cue, its items and the lamps that each applies to, all in the order they were added.
@@ -168,18 +168,20 @@ fn unused_axes(original: Profile, substitute: Profile) -> Set<Text> {
 
 fn describe(note: Note, wanted: Look, shown: Look) -> Text {
   match note {
-    :out_of_reach(angle) => "{name(angle)} is OUT OF REACH{instead(angle.meaning, shown)}"
+    :out_of_reach(angle) => "{name(angle)} is OUT OF REACH{instead(angle, shown)}"
     :missed(reading) if reading.meaning is :reset =>
       "the reset isn't sent, so do it by hand if it's needed"
-    :missed(reading) => "{name(reading)} can't be reproduced{instead(reading.meaning, shown)}"
+    :missed(reading) => "{name(reading)} can't be reproduced{instead(reading, shown)}"
     :unwanted(effect) => "{name(effect)} can't be taken out"
     :brightness => "brightness {brightness(wanted)} becomes {brightness(shown)}"
     :color => "color {color(wanted)} becomes {color(shown)}"
   }
 }
 
-fn instead(meaning: Meaning, shown: Look) -> Text {
-  match shown.readings.first_where(reading => reading.meaning == meaning) {
+// If several controls have this meaning, the nearest one is standing in.
+fn instead(asked: Reading, shown: Look) -> Text {
+  alike = shown.readings.filter(own => own.meaning == asked.meaning)
+  match alike.min_by(own => distance(own.amount, asked.amount)) {
     some(reading) => ", and becomes {name(reading)}"
     none => ", and is left out"
   }

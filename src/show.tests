@@ -98,3 +98,14 @@ test "an angle that's one step out of reach doesn't look like the limit itself" 
   expect checklist_for(touring_spot(), house_spot(), cues)
     .contains("a: pan 180.004° is OUT OF REACH, and becomes pan 180°")
 }
+
+test "an item names the setting that stands in, and not another control that's at rest" {
+  frost = "<effect name='frost' from='0' to='100' start='0' end='100'/>"
+  substitute = lamp([
+    "<effect name='frost' from='0' to='20' start='0' end='20'/>",
+    "<effect name='frost' from='0' to='50' start='0' end='50'/>",
+  ])
+
+  expect checklist_for(lamp([frost]), substitute, "cue,lamp,1\n1,a,80")
+    .contains(`a: "frost" at 80 can't be reproduced, and becomes "frost" at 50`)
+}
