@@ -70,9 +70,7 @@ fn Checklist.lines(self, original: Profile, substitute: Profile) -> List<Text> {
         or every item, lamps in listed { is_under(lines, "Cue {done}", item_line(lamps, item)) }
     }
 
-    section = cue_section(cue, items)
-    proof sections_join(lines, section)
-    lines += section
+    lines += cue_section(cue, items)
   }
 
   lines
@@ -83,24 +81,12 @@ fn cue_section(cue: Str, items: Map<Text, Set<Text>>) -> List<Text> {
 
   var lines: List<Text> = ["", "Cue {cue}"]
   for item, lamps in items {
-    invariant lines.size >= 2 and lines[1] == "Cue {cue}"
     invariant every at in 2..lines.size { lines[at].starts_with("  [ ] ") }
-    invariant every done, listed in items {
-      _rest.has(done) or any at in 2..lines.size { lines[at] == item_line(listed, done) }
-    }
 
     lines.push(item_line(lamps, item))
   }
 
   lines
-}
-
-proof fn sections_join(first: [Text], second: [Text]) {
-  claim every heading: Text, line: Text {
-    if is_under(first, heading, line) or is_under(second, heading, line) {
-      is_under(first + second, heading, line)
-    }
-  }
 }
 
 // Whether the line comes after the heading, with nothing but other items between them.
@@ -130,9 +116,7 @@ fn print_lines(lines: [Text]) -> Text {
   claim is_printed(lines, result)
 
   var text = ""
-  for at, line in lines {
-    invariant is_printed(lines[..at], text)
-
+  for line in lines {
     safe = printf.replace_control_chars(line)
     proof line_is_added(text, safe)
     text.add(safe)
@@ -147,12 +131,7 @@ proof fn line_is_added(text: [u8], line: [u8]) {
   claim (text + line + ['\n']).parts('\n')
     == text.parts('\n')[..text.parts('\n').size - 1] + [line, []]
 
-  parts_join(text + line, '\n', [])
-  parts_one(line, '\n')
-  if not text.is_empty() {
-    parts_join(text[..text.size - 1], '\n', line)
-    parts_join(text[..text.size - 1], '\n', [])
-  }
+  if not text.is_empty() { parts_join(text[..text.size - 1], '\n', []) }
 }
 
 fn unused_axes(original: Profile, substitute: Profile) -> Set<Text> {

@@ -179,10 +179,6 @@ pub fn Sheet.text(self) -> Text {
   proof csv.written_table_grows(writer.pending_text(), "", table, 0, writer)
   for at, row in @rows {
     invariant table.size == at + 1 and table[0] == headings and csv.has_valid_row_sizes(table)
-    invariant csv.is_written_table(writer.pending_text(), table, ',', false)
-    invariant not writer.escapes_formulas()
-      and writer.separator_byte() == ','
-      and writer.is_between_rows()
     invariant every i in 0..at {
       table[i + 1].size == headings.size
         and holds_row(table[i + 1].map(cell => cell.bytes), @rows[i])

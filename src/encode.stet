@@ -144,7 +144,6 @@ fn set_angles(edit draft: Draft, wanted: Look) {
   claim is_aimed(draft.profile, wanted, draft.look)
 
   for at, reading in wanted.readings {
-    invariant stays_steady(old draft, draft)
     invariant every asked in wanted.readings[..at] {
       if is_uncontested_angle(draft.profile, wanted, asked) { is_set(draft, asked) }
     }
