@@ -7,12 +7,12 @@ pub data Row { line: Int, cue: Text, lamp: Text, labels: List<Text>, frame: List
 pub data InvalidSheet { reason: Text }
 
 pub fn read(text: Str, channel_count: Size) -> Sheet {
-  claim if succeeds {
-    every row in result.rows { row.frame.size == channel_count }
-  }
+  claim if succeeds { result.channel_count == channel_count and result.is_even() }
+  claim if succeeds { is_read_from(result, text) }
 
+  // So no old channel's column is carried along beside the new ones.
   claim if succeeds {
-    result.channel_count == channel_count and is_read_from(result, text)
+    every heading in result.label_headings { heading.trim().to_int() is none }
   }
 
   {
