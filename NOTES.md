@@ -13,6 +13,11 @@
   one cue to the next may pass through a strobe range, so set such channels to snap.
 - **Do any of the lamps have white or amber emitters?** We assume not. A profile describes color by
   red, green and blue alone, so a lamp that's lit only by another emitter would count as dark.
+- **What if two controls set the same axis or effect?** We count it as reproduced if either one
+  matches, and the checklist names the nearer. A lamp that adds the two together needs a name for
+  each in its profile.
+- **Should a dark lamp's missed angle be listed, if it's in reach?** We say no, since nobody sees
+  it, and the next lit cue sets the angle again and is checked itself.
 
 ## Rules that must always hold
 1. Every channel of a new cue is a whole number from 0 to 255, and a value that's spread over two
@@ -22,6 +27,9 @@
 4. Every angle that the substitute can't reach is on the checklist, with its cue.
 5. Every effect that the audience would miss is on the checklist, with its cue.
 6. My input files are never overwritten, and new cues never sit beside another run's checklist.
+7. The new cues have one row for each old one, in order, under the same cue and lamp.
+8. A lit lamp stays lit and points within 0.5° of where it did, or the checklist says so under its
+   cue and lamp.
 
 ## Other rules
 - One row that can't be translated refuses the whole show, and nothing is written.

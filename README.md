@@ -59,23 +59,50 @@ Axes and effects are matched by name, ignoring case, so use the same names and u
 profiles. Mark every range that flashes as a `strobe`, since the rules below go by the profile.
 
 ## What's proved
-For any two profiles and any row of channel values, about the bytes that the row is translated to:
+**Each row.** For any two profiles and any channel values, about the bytes that they're translated
+to:
 - Every channel is from 0 to 255, and every control's value, on one channel or two, lies in a range
-  of the substitute's profile.
+  of the substitute's profile. Amounts follow the range's straight line, to a millionth.
 - The substitute is never sent a reset. It strobes only where the original is lit and strobing, and
   within 5% of its rate.
 - A dark lamp stays dark. Dark means that a closed shutter, a dimmer at 0 or the colors stop all
   three primaries. A substitute with a shutter, or a dimmer that reaches 0, always manages that. For
-  any other it's checked on every row, and the show is refused if it fails.
+  any other it's checked at run time, on every row, and the show is refused if it fails.
 - With such a shutter or dimmer, a row is refused only if it has a value in none of the original's
   ranges.
-- Every angle beyond the substitute's reach gets a note, and so does every reset. A lit lamp's
-  effects and strobes are each reproduced within 5%, or get a note.
+- Every angle beyond the substitute's reach gets a note, and so does every reset.
+- A lit lamp stays lit, or gets a note. Each of its angles is reproduced within 0.5°, and each
+  effect and strobe within 5%, or gets a note. So does any effect that it gains.
+- Lit or dark, an axis gets the nearest angle that the substitute has, to a millionth of a degree.
+  That's proved where the row gives the axis one angle, and the substitute's controls for it hold
+  nothing else but open, idle, strobe and reset ranges.
+- A note on an angle, an effect or a strobe is never a false alarm.
+
+**The whole show.**
+- The new CSV has one row for each old one, in order, with the same cue, lamp and other labels. Its
+  channels are that row's translation, as whole numbers under their own headings.
+- Each note is printed under its row's cue, on a line that names its lamp. A name can't start a line
+  of its own.
+- Once the CSV has been read, the show is refused only if one of its rows is.
+
+**The files.**
+- A profile has just the controls and ranges that its XML elements give, with their channels, values
+  and amounts. Each tag, such as `reset`, `strobe` or `closed`, is read as that kind of range.
+- A run that succeeds has saved the cues and the checklist of one translation, from the first
+  profile to the second. It saves or removes no other file, and only starts once it has found that
+  neither of the two is an input.
+
+The proofs start from the elements that Python returns, and from the csv library's definition of a
+file's cells. They cover runs that finish, and don't rule out a panic or running out of memory.
 
 ## What's only tested
-- Reading the XML and the CSV, writing the new rows, and printing each note under its cue.
-- The amounts between a range's two ends, and that the nearest value or color is chosen.
-- The notes on brightness, color, angles that are in reach, and effects that can't be taken out.
-  Generated lamps are compared with a plain model for the first three.
-- That no input is overwritten, and that cues.csv is never beside another run's checklist, even
-  after a crash or with two runs at once.
+Random shows go from XML and CSV to the text of both new files, which is compared with a plain
+model. Their lamps have up to three axes, uneven ranges with gaps, and channels in any order.
+- Parsing the XML, reading its names and `rgb` colors, and that valid files are accepted.
+- That the command hands each input file's contents to its reader.
+- The wording of each note, and that the checklist has no other items.
+- How bright a lit lamp is, its color, and the notes on those, apart from a lamp that goes out.
+- That a lit lamp doesn't go out needlessly, and that effects, strobes and angles on shared controls
+  are carried over where they can be. The proofs would allow a note in their place.
+- That an input is recognized through a link, and that cues.csv is never beside another run's
+  checklist, even after a crash or with two runs at once.
