@@ -277,3 +277,27 @@ test "a value is refused exactly when it's in a gap" (seed: u64) {
     expect translate_show(original, lamps.lamp([shutter]), sheet).cues.rows.size == 1
   }
 }
+
+// The model can't tell a second cell from a second flag in the same beam, and nor can the program.
+test "the checklist names whatever could belong to a second cell or head, in either lamp" (
+  seed: u64,
+) {
+  var rng = random.new(seed)
+  (from, to) = (random_lamp(edit rng), random_lamp(edit rng))
+  lines = relight(from, to, sheet_of(edit rng, from, [])).checklist.lines().map(line => "{line}")
+  for (role, lamp) in [("original", from), ("substitute", to)] {
+    repeated = (primaries + ["brightness", "pan", "tilt", "zoom"]).filter(name => {
+      lamp.knobs.count(knob => {
+        knob.spans.any(span => span.tag == name or span.name.lower_ascii() == name)
+      }) > 1
+    })
+
+    var named = List<Text>()
+    for line in lines {
+      rest = line.strip_prefix("[ ] The {role} has several controls for ") else continue
+      for name in rest.cut_text(", which").0.split_text(", ") { named.push(name) }
+    }
+
+    expect named.sorted() == repeated.sorted()
+  }
+}
