@@ -1,6 +1,10 @@
 # Notes
 
 ## Open questions about the spec
+- **Do any of the lamps have several cells or heads?** We assume not. A profile can't tell a second
+  cell from a second flag in the same beam. If it describes a whole bar, the second cell is at full
+  in every cue, even a blackout. The checklist warns of that, and the alternative is to refuse every
+  profile that has a primary on two controls.
 - **Which file formats?** The spec names none, so the program has its own XML profile and a CSV cue
   sheet. Profiles in a maker's or a desk's format have to be rewritten.
 - **May a strobe be carried over at all?** We say yes, but only as a match and never as an

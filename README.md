@@ -58,6 +58,10 @@ line from `start` to `end`, up or down.
 Axes and effects are matched by name, ignoring case, so use the same names and units in both
 profiles. Mark every range that flashes as a `strobe`, since the rules below go by the profile.
 
+A profile describes one beam, so two controls for red act like two filters in a row. For a lamp with
+several cells or heads, describe just one, and give each a row of its own in the cues. The checklist
+warns of a profile that has brightness, a primary or an axis on several controls.
+
 ## What's proved
 **Each row.** For any two profiles and any channel values, about the bytes that they're translated
 to:

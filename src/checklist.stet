@@ -4,7 +4,7 @@ import printf
 import ./look { Look, Reading, percent }
 import ./notes { Note }
 import ./profile { Profile }
-import ./range { Amount, Number, Primary, distance }
+import ./range { Amount, Meaning, Number, Primary, distance }
 import ./translation { Translation }
 
 // For each cue, its items and the lamps that each applies to, all in the order they were added.
@@ -59,6 +59,8 @@ fn Checklist.lines(self, original: Profile, substitute: Profile) -> List<Text> {
   }
 
   var lines: List<Text> = ["Rehearsal checklist: {substitute.name} in place of {original.name}"]
+  lines += warning_on_cells("original", original)
+  lines += warning_on_cells("substitute", substitute)
   for axis in unused_axes(original, substitute) {
     lines += ["", "[ ] The show never sets {axis}, so check where it rests."]
   }
@@ -132,6 +134,33 @@ proof fn line_is_added(text: [u8], line: [u8]) {
     == text.parts('\n')[..text.parts('\n').size - 1] + [line, []]
 
   if not text.is_empty() { parts_join(text[..text.size - 1], '\n', []) }
+}
+
+// A profile can't tell a second flag in one beam from a second cell with a beam of its own.
+fn warning_on_cells(role: Str, profile: Profile) -> List<Text> {
+  var seen = Set<Text>(), repeated = Set<Text>()
+  for control in profile.controls {
+    for name in Set.of(control.ranges.filter_map(range => part_of_cell(range.meaning))) {
+      if seen.has(name) { repeated.add(name) } else { seen.add(name) }
+    }
+  }
+
+  if repeated.is_empty() { return [] }
+  names = repeated.keys().join(", ")
+  [
+    "",
+    "[ ] The {role} has several controls for {names}, which are taken to act on one beam.",
+    "    If they're separate cells or heads, the cues are WRONG, and a blackout may be lit.",
+  ]
+}
+
+fn part_of_cell(meaning: Meaning) -> Text? {
+  match meaning {
+    :brightness => "brightness"
+    :primary(primary) => primary.name
+    :angle(axis) => axis
+    :clear | :closed | :color(_) | :effect(_) | :strobe | :reset => none
+  }
 }
 
 fn unused_axes(original: Profile, substitute: Profile) -> Set<Text> {
