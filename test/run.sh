@@ -46,3 +46,15 @@ code=0
 test "$code" = 2
 grep -q 'would be overwritten' error
 cmp expected.csv out/cues.csv
+
+# A link under an output's name is replaced, and what it led to is left alone.
+for target in cues.csv my-notes.txt; do
+  rm -rf linked
+  mkdir linked
+  echo mine > linked/my-notes.txt
+  ln -s "$target" linked/checklist.txt
+  "$PROGRAM" original.xml substitute.xml cues.csv linked > summary
+  cmp out/checklist.txt linked/checklist.txt
+  cmp expected.csv linked/cues.csv
+  echo mine | cmp - linked/my-notes.txt
+done
