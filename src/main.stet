@@ -69,6 +69,9 @@ fn save(out: Path, cues: Str, checklist: Str) {
   claim before io.remove(path, _) { path == cues_path(out) }
   claim before io.save(path, _, _) { path == cues_path(out) or path == checklist_path(out) }
 
+  // A save follows a link, so each name is cleared first.
+  claim before io.save(path, _, _) { io.remove(path, _) returned _ }
+
   io.make_folders(out)
   _lock = io.lock("{out}/")
   io.remove(cues_path(out))
