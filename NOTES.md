@@ -51,4 +51,6 @@
   if off is nearer than any amount that the substitute has.
 - Where things share a control, darkness wins, then brightness, angles, effects and color. A strobe
   is left out if its control is dimming, coloring or shaping the beam.
-- A run that fails while it's writing may leave the folder with no cues.csv.
+- A run that fails while it's writing may leave the folder with no cues.csv, or with neither file.
+- A link named cues.csv or checklist.txt in the folder is replaced by the new file. If it leads out
+  of the folder or to an input, the run is refused.

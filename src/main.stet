@@ -66,7 +66,7 @@ fn save(out: Path, cues: Str, checklist: Str) {
 
   // No other file is touched, so the check on these two covers every input.
   claim never uses files except [io.make_folders, io.lock, io.remove, io.save]
-  claim before io.remove(path, _) { path == cues_path(out) }
+  claim before io.remove(path, _) { path == cues_path(out) or path == checklist_path(out) }
   claim before io.save(path, _, _) { path == cues_path(out) or path == checklist_path(out) }
 
   // A save follows a link, so each name is cleared first.
@@ -75,6 +75,7 @@ fn save(out: Path, cues: Str, checklist: Str) {
   io.make_folders(out)
   _lock = io.lock("{out}/")
   io.remove(cues_path(out))
+  io.remove(checklist_path(out))
   io.save(checklist_path(out), checklist)
   io.save(cues_path(out), cues)
 }
