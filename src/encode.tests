@@ -156,3 +156,18 @@ test "a strobe doesn't take over a control that's in use" {
   expect frame_for(combined, Spot { shutter: 80 }) == [105]
   expect frame_for(combined, Spot { shutter: 80, dimmer: 51 }) == [20]
 }
+
+test "a strobe runs on a shutter that has no open range" {
+  unit = lamp(["<closed from='0' to='5'/><strobe from='6' to='30' start='1' end='25'/>"])
+  expect frame_for(unit, Spot { shutter: 80 }) == [10]
+}
+
+test "a strobe runs on a second control when the first is in use" {
+  strobe = "<strobe from='101' to='105' start='1' end='5'/>"
+  twice = lamp([
+    "<brightness from='0' to='100' start='0' end='100'/>{strobe}",
+    "<open from='0' to='0'/>{strobe}",
+  ])
+
+  expect frame_for(twice, Spot { shutter: 80, dimmer: 51 }) == [20, 105]
+}
