@@ -50,7 +50,7 @@
 - An effect that the substitute lacks is left out, and never swapped for another. It's also left out
   if off is nearer than any amount that the substitute has.
 - Where things share a control, darkness wins, then brightness, angles, effects and color. A strobe
-  is left out if its control is dimming, coloring or shaping the beam.
+  is left out if each control that has it is dimming, coloring or shaping the beam.
 - A run that fails while it's writing may leave the folder with no cues.csv, or with neither file.
 - A link named cues.csv or checklist.txt in the folder is replaced by the new file. If it leads out
   of the folder or to an input, the run is refused.

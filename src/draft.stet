@@ -62,11 +62,28 @@ pub fn intrusion(reading: Reading) -> F64 {
   }
 }
 
-// A setting for one control. Only `nearest` makes one.
+// A setting for one control. Only this module makes one.
 pub type Choice { pub readonly control: Size, value: u16, pub readonly reading: Reading }
 
 pub spec fn Choice.suits(self, profile: Profile) -> Bool {
   @control < profile.controls.size and reading_of(profile.controls[@control], @value) == @reading
+}
+
+// The nearest setting in each range that has this meaning, for a caller that minds which control it
+// takes.
+pub fn choices(profile: Profile, meaning: Meaning, amount: Amount) -> List<Choice> {
+  claim every choice in result { choice.suits(profile) and choice.reading.meaning == meaning }
+
+  var found = List<Choice>()
+  for index, control in profile.controls {
+    for range in control.ranges {
+      if range.meaning != meaning { continue }
+      Setting { value, reading } = Setting.of(range, range.value_for(amount))
+      found.push(Choice { control: index, value, reading })
+    }
+  }
+
+  found
 }
 
 // Finds the setting that has this meaning and the nearest amount. The first wins a tie.

@@ -1,5 +1,5 @@
 // Chooses the substitute's values for a look.
-import ./draft { Draft, intrusion, is_nearest, nearest }
+import ./draft { Draft, choices, intrusion, is_nearest, nearest }
 import ./look { Look, Reading, percent, shows }
 import ./profile { Profile }
 import ./range { Filter, Meaning, Primary, distance }
@@ -157,16 +157,17 @@ spec fn is_set(draft: Draft, asked: Reading) -> Bool {
     and draft.look.readings.get(choice.control) == choice.reading
 }
 
-// The dimmer makes up for a color that passes more or less light than the show's.
 fn set_brightness(edit draft: Draft, wanted: Look) {
   claim stays_steady(old draft, draft)
   claim keeps_angles(old draft, draft)
 
-  passed = draft.look.tint().peak()
-  draft.aim(
-    :brightness,
-    percent(if passed > 0.0 { wanted.level() / passed } else { wanted.dimmer() }),
-  )
+  draft.aim(:brightness, percent(dimmer_needed(draft.look, wanted)))
+}
+
+// The dimmer makes up for a color that passes more or less light than the show's.
+fn dimmer_needed(shown: Look, wanted: Look) -> F64 {
+  passed = shown.tint().peak()
+  if passed > 0.0 { wanted.level() / passed } else { wanted.dimmer() }
 }
 
 // A strobe is a match or nothing. So it has to have the right rate, and can't take over a control
@@ -179,10 +180,28 @@ fn set_strobes(edit draft: Draft, wanted: Look) {
 
   for reading in wanted.readings {
     if reading.meaning is not :strobe { continue }
-    choice = nearest(draft.profile, :strobe, reading.amount) else continue
-    is_free = intrusion(draft.look.readings[choice.control]) <= 0.01
-    if is_free and choice.reading.passes_for(reading) { draft.apply(choice) }
+    matches = choices(draft.profile, :strobe, reading.amount).filter(choice => {
+      choice.reading.passes_for(reading) and is_free(choice.control, draft.look, wanted)
+    })
+
+    // A control that's holding light back goes first, since it may have no other way to open.
+    best = matches.min_by(
+      choice => (
+        -intrusion(draft.look.readings[choice.control]),
+        distance(choice.reading.amount, reading.amount),
+      )
+    )
+
+    if best is some(choice) { draft.apply(choice) }
   }
+}
+
+// Whether a lit cue can do without what this control is doing.
+fn is_free(control: Size, shown: Look, wanted: Look) -> Bool {
+  own = shown.readings[control]
+  intrusion(own) <= 0.01
+    or own.meaning is :closed
+    or (own.meaning is :brightness and dimmer_needed(shown, wanted) > 0.99)
 }
 
 // Whether the lamp has a shutter, or a dimmer that goes down to 0.
