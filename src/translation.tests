@@ -78,3 +78,10 @@ test "a lamp stands in for itself with no notes" (spot: Spot) {
   expect translation.frame[..5] == described.frame()[..5]
   expect translation.frame[6..9] == described.frame()[6..9]
 }
+
+test "a level is reported only once it's more than 1 point away" {
+  original = lamp(["<brightness from='0' to='200' start='0' end='100'/>"])
+  full = lamp(["<open from='0' to='255'/>"])
+  expect translate(original, full, [198]).notes == []
+  expect translate(original, full, [197]).notes == [:brightness]
+}
