@@ -85,3 +85,10 @@ test "a level is reported only once it's more than 1 point away" {
   expect translate(original, full, [198]).notes == []
   expect translate(original, full, [197]).notes == [:brightness]
 }
+
+test "the limit of 1 point is the same at every level" {
+  (wanted, step) = (each(3..=98), each(-2..=2))
+  original = lamp(["<brightness from='0' to='100' start='0' end='100'/>"])
+  fixed = lamp(["<brightness from='0' to='0' start='{wanted + step}' end='{wanted + step}'/>"])
+  expect translate(original, fixed, [u8(wanted)]).notes.has(:brightness) == (step.abs() > 1)
+}
