@@ -1,8 +1,8 @@
 // Finds what to check in rehearsal, by comparing the look that was wanted with the one that the new
 // frame gives. So it doesn't depend on how the encoder chose.
-import ./look { Look, Reading }
+import ./look { Look, Reading, percent }
 import ./profile { Profile }
-import ./range { Meaning }
+import ./range { Meaning, distance }
 
 pub type Note =
   | out_of_reach(Reading)  // an angle beyond the substitute's travel
@@ -11,7 +11,7 @@ pub type Note =
   | brightness
   | color
 
-const level_tolerance = 0.01
+const level_tolerance = 1_000_000  // One point, in millionths.
 const color_tolerance = 0.05
 
 pub fn compare(substitute: Profile, wanted: Look, shown: Look) -> List<Note> {
@@ -25,7 +25,8 @@ pub fn compare(substitute: Profile, wanted: Look, shown: Look) -> List<Note> {
   var notes = wanted.readings.filter_map(reading => note_on(reading, substitute, wanted, shown))
   if wanted.is_dark() { return notes }
 
-  if shown.is_dark() or (shown.level() - wanted.level()).abs() > level_tolerance {
+  if shown.is_dark()
+      or distance(percent(shown.level()), percent(wanted.level())) > level_tolerance {
     notes.push(:brightness)
   }
 
