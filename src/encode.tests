@@ -171,3 +171,22 @@ test "a strobe runs on a second control when the first is in use" {
 
   expect frame_for(twice, Spot { shutter: 80, dimmer: 51 }) == [20, 105]
 }
+
+const switch = "<brightness from='0' to='0' start='0' end='0'/><open from='1' to='1'/>"
+
+test "an open range is full, on a dimmer's or a primary's control" {
+  expect frame_for(lamp([switch]), Spot {}) == [1]
+  expect frame_for(lamp([switch]), Spot { dimmer: 0 }) == [0]
+
+  flags = ["red", "green", "blue"].map(tag => {
+    "<open from='0' to='9'/><{tag} from='10' to='255' start='90' end='0'/>"
+  })
+
+  expect frame_for(lamp(flags.map(ranges => ranges[..])), Spot { yellow: 255 }) == [0, 0, 255]
+}
+
+test "a lamp that only has a switch dims by its primaries" {
+  primaries = ["red", "green", "blue"].map(tag => "<{tag} from='0' to='255' start='0' end='100'/>")
+  substitute = lamp([switch, primaries[0], primaries[1], primaries[2]])
+  expect frame_for(substitute, Spot { dimmer: 51 }) == [1, 51, 51, 51]
+}
