@@ -2,7 +2,7 @@
 // with its channels in another order, so there's always an exact answer, and any note is a loss.
 import random { Rng }
 import ./checklist { items_for }
-import ./model_lamps { Lamp, Span, lamp_of, pick, random_knob, random_span }
+import ./model_lamps { Lamp, Span, lamp_of, pick, primaries, random_knob, random_span }
 import ./profile_xml
 import ./translation { translate }
 
@@ -16,10 +16,16 @@ fn random_spans(edit rng: Rng, first: Str, others: [Text]) -> List<Span> {
 // The ranges of each control of an ordinary lamp.
 fn random_controls(edit rng: Rng) -> List<List<Span>> {
   var controls = List<List<Span>>()
-  controls.push(random_spans(edit rng, "brightness", ["brightness", "closed", "strobe"]))
+  controls.push(random_spans(edit rng, "brightness", ["brightness", "open", "closed", "strobe"]))
   controls.push(random_spans(edit rng, "closed", ["open", "strobe"]))
   controls.retain(_ => rng.below(4) > 0)
   controls.push(random_spans(edit rng, "angle", ["idle"]))
+  if rng.below(2) == 0 {
+    for primary in primaries {
+      controls.push(random_spans(edit rng, primary, [primary, "open"]))
+    }
+  }
+
   controls
 }
 
