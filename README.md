@@ -45,7 +45,7 @@ line from `start` to `end`, up or down.
 
 | Range | Other attributes | Meaning |
 |-|-|-|
-| `open`, `idle` | | An open shutter, an empty slot, or nothing |
+| `open`, `idle` | | An open shutter, an empty slot, or nothing. Both pass all the light, even on a dimmer's control |
 | `closed` | | A closed shutter |
 | `brightness` | `start`, `end` | Percent of full |
 | `angle` | `axis`, `start`, `end` | Degrees of pan, tilt, zoom or any other axis |

@@ -155,6 +155,24 @@ pub fn Draft.aim(edit self, meaning: Meaning, amount: Amount) {
   if nearest(@profile, meaning, amount) is some(choice) { @apply(choice) }
 }
 
+// Like `aim`, for a dimmer or a primary. An open range on its control passes everything, so that's
+// one more setting, at 100%.
+pub fn Draft.aim_level(edit self, meaning: Meaning, level: Amount) {
+  proved require not meaning.is_hazard()
+  claim @profile == old @profile
+  claim if (old @look).is_steady() { @look.is_steady() }
+  claim every i, control in @profile.controls {
+    control.ranges.any(range => range.meaning == meaning)
+      or @look.readings[i] == (old @look).readings[i]
+  }
+
+  choice = nearest(@profile, meaning, level) else return
+  @apply(choice)
+  if distance(choice.reading.amount, level) <= distance(100, level) { return }
+  open = choices(@profile, :clear, 0).filter(other => other.control == choice.control)
+  if open.first() is some(first) { @apply(first) }
+}
+
 pub fn Draft.frame(self) -> List<u8> {
   claim shows(@profile, result, @look)
 

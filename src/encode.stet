@@ -90,14 +90,23 @@ fn mixes_color(profile: Profile) -> Bool {
   Primary.all.all(primary => profile.offers(:primary(primary)))
 }
 
+// A switch isn't one, since it has no level between off and full.
+fn has_dimmer(profile: Profile) -> Bool {
+  profile.controls.any(control => control.ranges.any(range => {
+    range.meaning is :brightness
+      and max(range.start, range.end) > 0
+      and min(range.start, range.end) < 100
+  }))
+}
+
 // A lamp that mixes color and has no dimmer dims by its primaries.
 fn mix_color(edit draft: Draft, wanted: Look) {
   claim stays_steady(old draft, draft)
 
   tint = wanted.tint()
-  dimmer = if draft.profile.offers(:brightness) { 1.0 } else { wanted.dimmer() }
+  dimmer = if has_dimmer(draft.profile) { 1.0 } else { wanted.dimmer() }
   for primary in Primary.all {
-    draft.aim(:primary(primary), percent(tint.level(primary) * dimmer))
+    draft.aim_level(:primary(primary), percent(tint.level(primary) * dimmer))
   }
 }
 
@@ -161,7 +170,7 @@ fn set_brightness(edit draft: Draft, wanted: Look) {
   claim stays_steady(old draft, draft)
   claim keeps_angles(old draft, draft)
 
-  draft.aim(:brightness, percent(dimmer_needed(draft.look, wanted)))
+  draft.aim_level(:brightness, percent(dimmer_needed(draft.look, wanted)))
 }
 
 // The dimmer makes up for a color that passes more or less light than the show's.
