@@ -190,3 +190,9 @@ test "a lamp that only has a switch dims by its primaries" {
   substitute = lamp([switch, primaries[0], primaries[1], primaries[2]])
   expect frame_for(substitute, Spot { dimmer: 51 }) == [1, 51, 51, 51]
 }
+
+test "a wheel's black slot is a blackout" {
+  wheel = lamp(["<open from='0' to='0'/><color name='blank' rgb='#000000' from='1' to='1'/>"])
+  expect frame_for(wheel, Spot { dimmer: 0 }) == [1]
+  expect frame_for(wheel, Spot {}) == [0]
+}
