@@ -213,9 +213,18 @@ fn is_free(control: Size, shown: Look, wanted: Look) -> Bool {
     or (own.meaning is :brightness and dimmer_needed(shown, wanted) > 0.99)
 }
 
-// Whether the lamp has a shutter, or a dimmer that goes down to 0.
+// Whether the lamp has one setting that stops all its light: a shutter, a dimmer that goes down to
+// 0, or a black slot.
 pub spec fn has_blackout(profile: Profile) -> Bool {
-  profile.offers(:closed) or profile.dims_to_zero()
+  profile.offers(:closed) or profile.dims_to_zero() or has_black_slot(profile)
+}
+
+spec fn has_black_slot(profile: Profile) -> Bool {
+  any control in profile.controls {
+    any range in control.ranges {
+      range.meaning is :color(Filter { red: 0, green: 0, blue: 0, .. })
+    }
+  }
 }
 
 // The shutter closes where the show's does, and otherwise only if the dimmer isn't enough, so that

@@ -86,7 +86,9 @@ const slack = 0.0001
 fn has_blackout(lamp: Lamp) -> Bool {
   lamp.spans().any(span => {
     (start, end) = span.ends()
-    span.tag == "closed" or (span.tag == "brightness" and min(start, end) == 0.0)
+    span.tag == "closed"
+      or (span.tag == "color" and span.rgb == [0, 0, 0])
+      or (span.tag == "brightness" and min(start, end) == 0.0)
   })
 }
 
