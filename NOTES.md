@@ -45,6 +45,8 @@
 - An axis that the substitute lacks is out of reach in every cue. One that only the substitute has
   rests in the middle of its travel, and is listed once.
 - The shutter closes where the original's does, or where the dimmer can't make the lamp dark.
+  Failing those, the primaries go to 0, and last a black slot goes in. Two colored filters are never
+  crossed to make a blackout.
 - A substitute that mixes color does so with its wheels open. Otherwise it gets its one nearest
   filter, and the dimmer makes up for the filter's density as far as it can.
 - An effect that the substitute lacks is left out, and never swapped for another. It's also left out

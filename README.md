@@ -70,10 +70,10 @@ to:
 - The substitute is never sent a reset. It strobes only where the original is lit and strobing, and
   within 5% of its rate.
 - A dark lamp stays dark. Dark means that a closed shutter, a dimmer at 0 or the colors stop all
-  three primaries. A substitute with a shutter, or a dimmer that reaches 0, always manages that. For
-  any other it's checked at run time, on every row, and the show is refused if it fails.
-- With such a shutter or dimmer, a row is refused only if it has a value in none of the original's
-  ranges.
+  three primaries. A substitute with a shutter, a dimmer that reaches 0 or a #000000 slot always
+  manages that. For any other it's checked at run time, on every row, and the show is refused if it
+  fails.
+- With one of those three, a row is refused only if it has a value in none of the original's ranges.
 - Every angle beyond the substitute's reach gets a note, and so does every reset.
 - A lit lamp stays lit, or gets a note. Each of its angles is reproduced within 0.5°, and each
   effect and strobe within 5%, or gets a note. So does any effect that it gains.

@@ -145,6 +145,9 @@ pub fn Draft.aim(edit self, meaning: Meaning, amount: Amount) {
   claim if (old @look).is_steady() { @look.is_steady() }
   claim if meaning is :closed and @profile.offers(:closed) { @look.is_dark() }
   claim if meaning is :brightness and amount == 0 and @profile.dims_to_zero() { @look.is_dark() }
+  claim if meaning is :color(filter) and filter.is_black() and @profile.offers(meaning) {
+    @look.is_dark()
+  }
 
   // It only changes a control that has this meaning.
   claim every i, control in @profile.controls {

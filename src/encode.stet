@@ -241,5 +241,21 @@ fn black_out(edit draft: Draft, wanted: Look) {
   if draft.look.is_dark() { return }
 
   for primary in Primary.all { draft.aim(:primary(primary), 0) }
-  if not draft.look.is_dark() { fail CannotGoDark {} }
+  if draft.look.is_dark() { return }
+
+  slot = black_slot(draft.profile) else fail CannotGoDark {}
+  draft.aim(:color(slot), 0)
+}
+
+fn black_slot(profile: Profile) -> Filter? {
+  claim if result is some(filter) { filter.is_black() and profile.offers(:color(filter)) }
+  claim if has_black_slot(profile) { result is not none }
+
+  for control in profile.controls {
+    for range in control.ranges {
+      if range.meaning is :color(filter) and filter.is_black() { return filter }
+    }
+  }
+
+  none
 }

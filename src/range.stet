@@ -19,6 +19,8 @@ pub fn Filter.passes(self, primary: Primary) -> u8 {
   }
 }
 
+pub fn Filter.is_black(self) -> Bool { @red == 0 and @green == 0 and @blue == 0 }
+
 pub type Meaning =
   | clear             // an open shutter, an empty slot or an idle channel
   | closed            // a closed shutter
