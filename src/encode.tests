@@ -196,3 +196,17 @@ test "a wheel's black slot is a blackout" {
   expect frame_for(wheel, Spot { dimmer: 0 }) == [1]
   expect frame_for(wheel, Spot {}) == [0]
 }
+
+test "of two filters of one color, it's the show's own, or else the brighter" {
+  reds = lamp([
+    """
+      <open from='0' to='0'/><color name='blood' rgb='#330000' from='1' to='1'/>
+      <color name='red' rgb='#ff0000' from='2' to='2'/>
+      """,
+    "<brightness from='0' to='255' start='0' end='100'/>",
+  ])
+
+  expect encode(reds, decode(reds, [2, 255])).frame == [2, 255]
+  expect encode(reds, decode(reds, [1, 255])).frame == [1, 255]
+  expect encode(reds, decode(house_par(), [100, 0, 0])).frame == [2, 100]
+}
