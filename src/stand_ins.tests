@@ -13,6 +13,18 @@ fn random_spans(edit rng: Rng, first: Str, others: [Text]) -> List<Span> {
   tags.map(tag => random_span(edit rng, tag))
 }
 
+// There are few colors, so a wheel often has two shades of one.
+fn random_wheel(edit rng: Rng) -> List<Span> {
+  var slots = random_spans(edit rng, "color", ["color", "color", "open"])
+  for edit slot in slots {
+    color: [u8; 3] = pick(edit rng, [[u8(3), 0, 0], [u8(3), 2, 1], [u8(3), 3, 3]])
+    shade = pick(edit rng, [u8(0), 7, 30, 85])
+    slot.rgb = [color[0] * shade, color[1] * shade, color[2] * shade]
+  }
+
+  slots
+}
+
 // The ranges of each control of an ordinary lamp.
 fn random_controls(edit rng: Rng) -> List<List<Span>> {
   var controls = List<List<Span>>()
@@ -24,6 +36,8 @@ fn random_controls(edit rng: Rng) -> List<List<Span>> {
     for primary in primaries {
       controls.push(random_spans(edit rng, primary, [primary, "open"]))
     }
+  } else {
+    controls.push(random_wheel(edit rng))
   }
 
   controls
