@@ -48,7 +48,8 @@
   Failing those, the primaries go to 0, and last a black slot goes in. Two colored filters are never
   crossed to make a blackout.
 - A substitute that mixes color does so with its wheels open. Otherwise it gets its one nearest
-  filter, and the dimmer makes up for the filter's density as far as it can.
+  filter, and the dimmer makes up for the filter's density as far as it can. Of two shades of one
+  color, it gets the show's own, or else the brighter.
 - An effect that the substitute lacks is left out, and never swapped for another. It's also left out
   if off is nearer than any amount that the substitute has.
 - Where things share a control, darkness wins, then brightness, angles, effects and color. A strobe

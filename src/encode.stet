@@ -120,18 +120,27 @@ fn pick_filter(edit draft: Draft, wanted: Look) {
 }
 
 fn nearest_filter(profile: Profile, wanted: Tint, unfiltered: Tint) -> Filter? {
-  var best: Filter? = none, least = wanted.distance(unfiltered) else F64.infinity()
+  var best: Filter? = none, least = rank(unfiltered, wanted)
   for control in profile.controls {
     for range in control.ranges {
       :color(filter) = range.meaning else continue
-      if wanted.distance(Tint.of_filter(filter)) is some(miss) and miss < least {
-        best = filter
-        least = miss
-      }
+      place = rank(Tint.of_filter(filter), wanted) else continue
+      if least is some(lowest) and lowest <= place { continue }
+      best = filter
+      least = place
     }
   }
 
   best
+}
+
+// The lowest is the best, and black has none. Between shades of one color, that's the show's own,
+// or else the brightest, since a dimmer can only take light away.
+fn rank(tint: Tint, wanted: Tint) -> (F64, Bool, F64)? {
+  miss = try wanted.distance(tint)
+
+  // Rounding lets two shades tie.
+  ((miss * 1_000_000.0).round(), tint.peak() != wanted.peak(), -tint.peak())
 }
 
 // An effect is left off if that's nearer, as for a touch of frost on a lamp whose frost is in or
