@@ -210,3 +210,11 @@ test "of two filters of one color, it's the show's own, or else the brighter" {
   expect encode(reds, decode(reds, [1, 255])).frame == [1, 255]
   expect encode(reds, decode(house_par(), [100, 0, 0])).frame == [2, 100]
 }
+
+test "an effect that's on two wheels leaves room for one that's only on the first" {
+  (open, dots) = ("<open from='0' to='0'/>", "<effect name='dots' from='1' to='1'/>")
+  both = "{open}{dots}<effect name='leaves' from='2' to='2'/>"
+  substitute = lamp([both, "{open}{dots}"])
+  expect encode(substitute, decode(substitute, [2, 1])).frame == [2, 1]
+  expect encode(substitute, decode(lamp([both, both]), [1, 2])).frame == [2, 1]
+}
