@@ -30,6 +30,7 @@ fn random_controls(edit rng: Rng) -> List<List<Span>> {
   var controls = List<List<Span>>()
   controls.push(random_spans(edit rng, "brightness", ["brightness", "open", "closed", "strobe"]))
   controls.push(random_spans(edit rng, "closed", ["open", "strobe"]))
+  for _ in 0..2 { controls.push(random_spans(edit rng, "open", ["effect"])) }
   controls.retain(_ => rng.below(4) > 0)
   controls.push(random_spans(edit rng, "angle", ["idle"]))
   if rng.below(2) == 0 {
