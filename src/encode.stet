@@ -148,13 +148,28 @@ fn rank(tint: Tint, wanted: Tint) -> (F64, Bool, F64)? {
 fn set_effects(edit draft: Draft, wanted: Look) {
   claim stays_steady(old draft, draft)
 
-  for reading in wanted.readings {
-    if reading.meaning is not :effect(_) { continue }
-    choice = nearest(draft.profile, reading.meaning, reading.amount) else continue
-    if distance(choice.reading.amount, reading.amount) < distance(0, reading.amount) {
-      draft.apply(choice)
-    }
+  // An effect that's on several controls goes later, so that it can take one that's left.
+  var effects = wanted.readings.filter(reading => reading.meaning is :effect(_))
+  effects.sort_by_int(effect => count_matching_controls(draft.profile, effect))
+  for effect in effects {
+    usable = choices(draft.profile, effect.meaning, effect.amount).filter(choice => {
+      distance(choice.reading.amount, effect.amount) < distance(0, effect.amount)
+    })
+
+    // It's a match on a free control if there is one, and otherwise the nearest.
+    best = usable.min_by(choice => {
+      is_ideal = choice.reading.passes_for(effect) and is_free(choice.control, draft.look, wanted)
+      (not is_ideal, distance(choice.reading.amount, effect.amount))
+    })
+
+    if best is some(choice) { draft.apply(choice) }
   }
+}
+
+fn count_matching_controls(profile: Profile, effect: Reading) -> Int {
+  matches = choices(profile, effect.meaning, effect.amount)
+    .filter(choice => choice.reading.passes_for(effect))
+  Set.of(matches.map(choice => choice.control)).size
 }
 
 fn set_angles(edit draft: Draft, wanted: Look) {
@@ -214,7 +229,7 @@ fn set_strobes(edit draft: Draft, wanted: Look) {
   }
 }
 
-// Whether a lit cue can do without what this control is doing.
+// Whether the beam can do without what this control is doing.
 fn is_free(control: Size, shown: Look, wanted: Look) -> Bool {
   own = shown.readings[control]
   intrusion(own) <= 0.01
