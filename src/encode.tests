@@ -218,3 +218,14 @@ test "an effect that's on two wheels leaves room for one that's only on the firs
   expect encode(substitute, decode(substitute, [2, 1])).frame == [2, 1]
   expect encode(substitute, decode(lamp([both, both]), [1, 2])).frame == [2, 1]
 }
+
+test "an unused axis rests in the middle of all its ranges" {
+  pan = lamp([
+    """
+      <angle axis='pan' from='0' to='99' start='-270' end='-10'/>
+      <angle axis='pan' from='100' to='128' start='-10' end='270'/>
+      """,
+  ])
+
+  expect encode(pan, decode(house_par(), [0, 0, 9])).frame == [101]
+}
