@@ -303,3 +303,25 @@ test "the checklist names whatever could belong to a second cell or head, in eit
     expect named.sorted() == repeated.sorted()
   }
 }
+
+test "an axis that the show never sets rests as near as it can to the middle of its travel" (
+  seed: u64,
+) {
+  var rng = random.new(seed)
+  spans =
+    List.filled_by(1 + rng.below(4), _ => Span { ..random_span(edit rng, "angle"), name: "pan" })
+  knob = random_knob(edit rng, spans)
+  to = lamp_of(edit rng, [knob])
+  from = lamp_of(edit rng, [Knob { spans: [Span { tag: "open" }] }])
+  rows = rows_in(relight(from, to, "cue,lamp,remark,1\n1,a,,0").cues, to)
+
+  ends = knob.spans.flat_map(span => [span.ends().0, span.ends().1]).sorted_by(end => end)
+  middle = (ends[0] + ends[ends.size - 1]) / 2.0
+  miss = (stage_of(to, rows[0]).acts[0].amount - middle).abs()
+  for span in knob.spans {
+    (start, end) = span.ends()
+    half_step = (end - start).abs() / F64(max(span.last - span.first, 1)) / 2.0
+    nearest = middle.clamp(min(start, end), max(start, end))
+    expect miss <= (nearest - middle).abs() + half_step + slack
+  }
+}
