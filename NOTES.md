@@ -43,7 +43,7 @@
 - A dark lamp still gets its angles, color and effects, ready for the next cue, but no strobe. Only
   its resets and its angles that are out of reach are listed.
 - An axis that the substitute lacks is out of reach in every cue. One that only the substitute has
-  rests in the middle of its travel, and is listed once.
+  rests in the middle of its travel, or on an open or idle range if it has one, and is listed once.
 - The shutter closes where the original's does, or where the dimmer can't make the lamp dark.
   Failing those, the primaries go to 0, and last a black slot goes in. Two colored filters are never
   crossed to make a blackout.

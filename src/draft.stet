@@ -39,7 +39,27 @@ fn resting_setting(control: Control) -> Setting {
       .filter(range => not range.meaning.is_hazard())
       .min_by(range => intrusion(Setting.of(range, resting_value(range)).reading))
     else panic("a profile gives each control a safe range")
+  if range.meaning is :angle(_) { return middle_setting(control, range) }
   Setting.of(range, resting_value(range))
+}
+
+// The middle of the control's travel on this range's axis, which may span several ranges.
+fn middle_setting(control: Control, some_range: Range) -> Setting {
+  proved require control.has_ordered_ranges() and control.ranges.has(some_range)
+  claim reading_of(control, result.value) == result.reading
+  claim result.reading.meaning == some_range.meaning
+
+  ranges = control.ranges.filter(range => range.meaning == some_range.meaning)
+  var low = some_range.start, high = some_range.start
+  for range in ranges {
+    low = min(low, min(range.start, range.end))
+    high = max(high, max(range.start, range.end))
+  }
+
+  middle = Amount.units((low.units + high.units) / 2)
+  range = ranges.min_by(range => distance(range.amount_at(range.value_for(middle)), middle))
+    else panic("some_range is one of them")
+  Setting.of(range, range.value_for(middle))
 }
 
 fn resting_value(range: Range) -> u16 {
