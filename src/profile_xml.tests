@@ -59,3 +59,14 @@ test refusal {
 
 expect refusal(one_control("<red from='0' to='9' start='0' end='100'/>"))
   == "a lamp that mixes color needs <red>, <green> and <blue>"
+
+test "a name is the same whatever its case, and however its accents were typed" {
+  (one, other) = each(("GRÖSSE", "Größe"), ("e\u{301}toile", "\u{e9}toile"), ("dots\u{a0}", "dots"))
+  kind = each("effect name", "angle axis")
+  meanings = [one, other].map(name => {
+    profile = read(one_control("<{kind}='{name}' from='0' to='9' start='0' end='9'/>"))
+    profile.controls[0].ranges[0].meaning
+  })
+
+  expect meanings[0] == meanings[1]
+}
