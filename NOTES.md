@@ -50,6 +50,7 @@
 - A substitute that mixes color does so with its wheels open. Otherwise it gets its one nearest
   filter, and the dimmer makes up for the filter's density as far as it can. Of two shades of one
   color, it gets the show's own, or else the brighter.
+- The checklist gives axes and effects in the form that they're matched in, so Größe is "grösse".
 - An effect that the substitute lacks is left out, and never swapped for another. It's also left out
   if off is nearer than any amount that the substitute has.
 - Where things share a control, darkness wins, then brightness, angles, effects and color. A strobe

@@ -116,18 +116,18 @@ fn read_range(element: Element) -> Range {
   Range { first: u16(first), last: u16(last), meaning, start, end }
 }
 
-// Axes and effects are matched between profiles by name, whatever its case.
+// Axes and effects are matched between profiles by name, whatever its case or its accents' form.
 fn read_meaning(edit attributes: Attributes) -> Meaning {
   match attributes.tag {
     "open" | "idle" => :clear
     "closed" => :closed
     "brightness" => :brightness
-    "angle" => :angle(unicode.lower(attributes.name("axis")))
+    "angle" => :angle(unicode.name_key(attributes.name("axis")))
     "red" => :primary(:red)
     "green" => :primary(:green)
     "blue" => :primary(:blue)
     "color" => :color(read_filter(edit attributes))
-    "effect" => :effect(unicode.lower(attributes.name("name")))
+    "effect" => :effect(unicode.name_key(attributes.name("name")))
     "strobe" => :strobe
     "reset" => :reset
     else => fail attributes.invalid("isn't a kind of range")
