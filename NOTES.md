@@ -5,6 +5,13 @@
   cell from a second flag in the same beam. If it describes a whole bar, the second cell is at full
   in every cue, even a blackout. The checklist warns of that, and the alternative is to refuse every
   profile that has a primary on two controls.
+- **Is a lamp lit while its dimmer's or shutter's control is on a reset, or idle?** We say yes, since
+  nothing in its profile stops the light. So a reset in a blackout brings the substitute up to full
+  if no other control keeps it dark, and the checklist names only the reset. The alternative is to
+  count that cue as dark.
+- **Is it dark enough when the colors are all at 0?** We say yes. So a blackout that's made by red,
+  green and blue leaves a substitute's dimmer up and its shutter open, behind its three flags. Real
+  flags leak. The alternative is to take the dimmer down too, which changes the curve of the fade.
 - **Which file formats?** The spec names none, so the program has its own XML profile and a CSV cue
   sheet. Profiles in a maker's or a desk's format have to be rewritten.
 - **May a strobe be carried over at all?** We say yes, but only as a match and never as an
@@ -16,10 +23,15 @@
 - **Do the rules cover fades?** We say they cover the cues. A desk that fades a shutter channel from
   one cue to the next may pass through a strobe range, so set such channels to snap.
 - **Do any of the lamps have white or amber emitters?** We assume not. A profile describes color by
-  red, green and blue alone, so a lamp that's lit only by another emitter would count as dark.
+  red, green and blue alone, so a lamp that's lit only by another emitter counts as dark, and
+  comes out dark with no note.
 - **What if two controls set the same axis or effect?** We count it as reproduced if either one
   matches, and the checklist names the nearer. A lamp that adds the two together needs a name for
-  each in its profile.
+  each in its profile. Otherwise a second frost that can't be taken out isn't listed.
+- **Should a cue be listed if its axis is idle?** We say no. The substitute's axis rests in that cue,
+  and the checklist only names an axis that the original doesn't have at all.
+- **Is it worth searching every combination of settings?** We say no. Color is chosen before effects,
+  so it can lose its wheel to a gobo though another wheel has that color. The loss is listed.
 - **Should a dark lamp's missed angle be listed, if it's in reach?** We say no, since nobody sees
   it, and the next lit cue sets the angle again and is checked itself.
 
@@ -54,7 +66,8 @@
 - An effect that the substitute lacks is left out, and never swapped for another. It's also left out
   if off is nearer than any amount that the substitute has.
 - Where things share a control, darkness wins, then brightness, angles, effects and color. A strobe
-  is left out if each control that has it is dimming, coloring or shaping the beam.
+  is left out if each control that has it is dimming, coloring or shaping the beam. An effect that's
+  on several controls takes a free one, if that matches.
 - A run that fails while it's writing may leave the folder with no cues.csv, or with neither file.
 - A link named cues.csv or checklist.txt in the folder is replaced by the new file. If it leads out
   of the folder or to an input, the run is refused.

@@ -76,11 +76,13 @@ to:
 - With one of those three, a row is refused only if it has a value in none of the original's ranges.
 - Every angle beyond the substitute's reach gets a note, and so does every reset.
 - A lit lamp stays lit, or gets a note. Each of its angles is reproduced within 0.5°, and each
-  effect and strobe within 5%, or gets a note. So does any effect that it gains.
+  effect and strobe within 5%, or gets a note. So does an effect that's on where the show's is off.
+  If two controls have one axis or effect, it's enough that either matches.
 - Lit or dark, an axis gets the nearest angle that the substitute has, to a millionth of a degree.
   That's proved where the row gives the axis one angle, and the substitute's controls for it hold
   nothing else but open, idle, strobe and reset ranges.
-- A note on an angle, an effect or a strobe is never a false alarm.
+- A note on an angle, an effect or a strobe means that the new cue really differs. It isn't proved
+  that no other setting would have matched.
 
 **The whole show.**
 - The new CSV has one row for each old one, in order, with the same cue, lamp and other labels. Its
@@ -93,7 +95,7 @@ to:
 - A profile has just the controls and ranges that its XML elements give, with their channels, values
   and amounts. Each tag, such as `reset`, `strobe` or `closed`, is read as that kind of range.
 - A run that succeeds has saved the cues and the checklist of one translation, from the first
-  profile to the second. It saves or removes no other file, and only starts once it has found that
+  profile to the second. It saves or removes under no other name, and only starts once it has found that
   neither of the two is an input.
 
 The proofs start from the elements that Python returns, and from the csv library's definition of a
@@ -106,7 +108,9 @@ model. Their lamps have up to three axes, uneven ranges with gaps, and channels 
 - That the command hands each input file's contents to its reader.
 - The wording of each note, and that the checklist has no other items.
 - How bright a lit lamp is, its color, and the notes on those, apart from a lamp that goes out.
-- That a lit lamp doesn't go out needlessly, and that effects, strobes and angles on shared controls
-  are carried over where they can be. The proofs would allow a note in their place.
-- That an input is recognized through a link, and that cues.csv is never beside another run's
-  checklist, even after a crash or with two runs at once.
+- That nothing is lost needlessly, since the proofs would allow a note in its place. The test is
+  that a lamp stands in for itself with no notes. It has up to two controls for effects, and its
+  colors, effects and angles don't share a control. On other lamps, a match can be missed and noted.
+- The warning on several cells, and where an unused axis rests.
+- That an input is recognized through a link, that no link is written through, and that cues.csv is
+  never beside another run's checklist, even after a crash or with two runs at once.
