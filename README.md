@@ -95,8 +95,8 @@ to:
 - A profile has just the controls and ranges that its XML elements give, with their channels, values
   and amounts. Each tag, such as `reset`, `strobe` or `closed`, is read as that kind of range.
 - A run that succeeds has saved the cues and the checklist of one translation, from the first
-  profile to the second. It saves or removes under no other name, and only starts once it has found that
-  neither of the two is an input.
+  profile to the second. It saves or removes under no other name, and only starts once it has found
+  that neither of the two is an input.
 
 The proofs start from the elements that Python returns, and from the csv library's definition of a
 file's cells. They cover runs that finish, and don't rule out a panic or running out of memory.
