@@ -65,6 +65,33 @@ test "bad input is named, and leaves the last run's files alone" with scenarios 
   })
 }
 
+fn fixture(controls: [(Str, Str)]) -> Text {
+  var xml = "<fixture name='Lamp' channels='{controls.size}'>"
+  for i, (name, tag) in controls {
+    xml.add("<control name='{name}' channel='{i + 1}'>")
+    xml.add("<{tag} from='0' to='255' start='0' end='100'/></control>")
+  }
+
+  xml + "</fixture>"
+}
+
+test "a bar with two cells is refused, as the original or the substitute" with scenarios {
+  with_tool(() => {
+    first = [("red 1", "red"), ("green 1", "green"), ("blue 1", "blue")]
+    second = [("red 2", "red"), ("green 2", "green"), ("blue 2", "blue")]
+    write_file("par.xml", fixture(first))
+    write_file("bar.xml", fixture(first[..] + second))
+    write_file("par.csv", "cue,lamp,1,2,3\n1,A,255,0,0\n2,A,0,0,0\n")
+    write_file("bar.csv", "cue,lamp,1,2,3,4,5,6\n1,A,0,0,0,0,0,0\n")
+    for inputs in ["par.xml bar.xml par.csv", "bar.xml par.xml bar.csv"] {
+      expect run_command("{inputs} out")
+        == refusal(1, `bar.xml: red is on both "red 1" and "red 2", so describe just one cell`)
+      expect scenarios.read_file("out/cues.csv") is none
+      expect scenarios.read_file("out/checklist.txt") is none
+    }
+  })
+}
+
 test "an input is never overwritten" with scenarios {
   with_tool(() => {
     expect run_command("dimmer.xml switch.xml show/cues.csv show")
