@@ -21,6 +21,10 @@ pub fn Control.shares_channel(self, other: Control) -> Bool {
   other.has_channel(@coarse) or (@fine is some(fine) and other.has_channel(fine))
 }
 
+pub fn Control.offers(self, meaning: Meaning) -> Bool {
+  @ranges.any(range => range.meaning == meaning)
+}
+
 pub fn Control.has_ordered_ranges(self) -> Bool {
   every i in 0..@ranges.size {
     every j in 0..i { @ranges[j].last < @ranges[i].first }
@@ -62,6 +66,15 @@ pub type Profile {
 
   // Every control has somewhere safe to rest.
   claim every control in @controls { control.ranges.any(range => not range.meaning.is_hazard()) }
+
+  // The lamp has one cell, so a primary at 0 isn't shining from somewhere else.
+  claim every i in 0..@controls.size {
+    every j in 0..i {
+      every range in @controls[i].ranges {
+        range.meaning is not :primary(_) or not @controls[j].offers(range.meaning)
+      }
+    }
+  }
 
 pub data InvalidProfile { reason: Text }
 
@@ -105,7 +118,7 @@ fn Control.problem(self, channel_count: Size) -> Text? {
 }
 
 pub fn Profile.offers(self, meaning: Meaning) -> Bool {
-  @controls.any(control => control.ranges.any(range => range.meaning == meaning))
+  @controls.any(control => control.offers(meaning))
 }
 
 pub fn Profile.reaches(self, meaning: Meaning, amount: Amount) -> Bool {
