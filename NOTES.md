@@ -1,10 +1,6 @@
 # Notes
 
 ## Open questions about the spec
-- **Do any of the lamps have several cells or heads?** We assume not. A profile can't tell a second
-  cell from a second flag in the same beam. If it describes a whole bar, the second cell is at full
-  in every cue, even a blackout. The checklist warns of that, and the alternative is to refuse every
-  profile that has a primary on two controls.
 - **Is a lamp lit while its dimmer's or shutter's control is on a reset, or idle?** We say yes, since
   nothing in its profile stops the light. So a reset in a blackout brings the substitute up to full
   if no other control keeps it dark, and the checklist names only the reset. The alternative is to

@@ -58,9 +58,11 @@ line from `start` to `end`, up or down.
 Axes and effects are matched by name, ignoring case, so use the same names and units in both
 profiles. Mark every range that flashes as a `strobe`, since the rules below go by the profile.
 
-A profile describes one beam, so two controls for red act like two filters in a row. For a lamp with
-several cells or heads, describe just one, and give each a row of its own in the cues. The checklist
-warns of a profile that has brightness, a primary or an axis on several controls.
+## Limits
+- **Cells.** A profile describes one beam. For a lamp with several cells or heads, describe just one,
+  and give each a row of its own in the cues. A profile that has the same primary on more than one
+  control is refused. One that has brightness or an axis on several is accepted, since it may be one
+  beam behind two dimmers, and the checklist warns of it.
 
 ## What's proved
 **Each row.** For any two profiles and any channel values, about the bytes that they're translated
@@ -94,6 +96,7 @@ to:
 **The files.**
 - A profile has just the controls and ranges that its XML elements give, with their channels, values
   and amounts. Each tag, such as `reset`, `strobe` or `closed`, is read as that kind of range.
+- No profile that's accepted has the same primary on two controls.
 - A run that succeeds has saved the cues and the checklist of one translation, from the first
   profile to the second. It saves or removes under no other name, and only starts once it has found
   that neither of the two is an input.

@@ -136,7 +136,7 @@ proof fn line_is_added(text: [u8], line: [u8]) {
   if not text.is_empty() { parts_join(text[..text.size - 1], '\n', []) }
 }
 
-// A profile can't tell a second flag in one beam from a second cell with a beam of its own.
+// A profile can't tell a second dimmer in one beam from a second cell with a beam of its own.
 fn warning_on_cells(role: Str, profile: Profile) -> List<Text> {
   var seen = Set<Text>(), repeated = Set<Text>()
   for control in profile.controls {
@@ -157,9 +157,8 @@ fn warning_on_cells(role: Str, profile: Profile) -> List<Text> {
 fn part_of_cell(meaning: Meaning) -> Text? {
   match meaning {
     :brightness => "brightness"
-    :primary(primary) => primary.name
     :angle(axis) => axis
-    :clear | :closed | :color(_) | :effect(_) | :strobe | :reset => none
+    :clear | :closed | :primary(_) | :color(_) | :effect(_) | :strobe | :reset => none
   }
 }
 

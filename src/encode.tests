@@ -69,11 +69,11 @@ test "a lit lamp's shutter doesn't rest closed, whatever else is on its control"
   expect frame_for(lamp(["<closed from='0' to='0'/>{other}"]), Spot {}) == [1]
 }
 
-test "a second dimmer or primary rests at full" {
-  tags = ["brightness", "red", "green", "blue"]
+test "a second dimmer rests at full" {
+  tags = ["brightness", "red", "green", "blue", "brightness"]
   controls = tags.map(tag => "<{tag} from='0' to='255' start='0' end='100'/>")
-  expect frame_for(lamp((controls + controls).map(ranges => ranges[..])), Spot { dimmer: 51 })
-    == [51, 255, 255, 255, 255, 255, 255, 255]
+  expect frame_for(lamp(controls.map(ranges => ranges[..])), Spot { dimmer: 51 })
+    == [51, 255, 255, 255, 255]
 }
 
 test "a reset isn't passed on" {

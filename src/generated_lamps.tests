@@ -53,6 +53,23 @@ fn Layout.width(self) -> Int {
   if @is_fine { 16384 } else { 64 }
 }
 
+// A profile can't have a primary on two controls, so it stays on the first that has it.
+fn with_one_cell(layouts: [Layout]) -> List<Layout> {
+  var cell = List<Layout>()
+  for layout in layouts {
+    taken = [Kind.red, :green, :blue].filter(primary => has_kind(cell, primary))
+    var own = layout
+    for edit kind in own.kinds {
+      if taken.has(kind) { kind = :open }
+    }
+
+    if taken.has(own.last) { own.last = :open }
+    cell.push(own)
+  }
+
+  cell
+}
+
 fn profile_of(layouts: [Layout]) -> Profile {
   var controls = List<Control>(), channel = 0
   for layout in layouts {
@@ -127,10 +144,11 @@ fn has_kind(layouts: [Layout], kind: Kind) -> Bool {
 const slack = 0.0001
 
 test "the new bytes keep the rules, and every difference is noted" (
-  from: Layouts,
-  to: Layouts,
+  from_cells: Layouts,
+  to_cells: Layouts,
   bytes: [u8; 12],
 ) {
+  (from, to) = (with_one_cell(from_cells), with_one_cell(to_cells))
   (original, substitute) = (profile_of(from), profile_of(to))
   frame = bytes[..original.channel_count]
   before = stage_of(from, frame)

@@ -5,7 +5,8 @@ import random { Rng }
 import ./cue_sheet
 import ./lamps
 import ./model_lamps {
-  Act, Knob, Lamp, Span, Stage, lamp_of, pick, primaries, random_knob, random_lamp, random_span,
+  Act, Knob, Lamp, Span, Stage, lamp_of, pick, primaries, random_cells, random_knob, random_lamp,
+  random_span,
 }
 import ./profile_xml
 import ./show { translate_show }
@@ -280,7 +281,26 @@ test "a value is refused exactly when it's in a gap" (seed: u64) {
   }
 }
 
-// The model can't tell a second cell from a second flag in the same beam, and nor can the program.
+test "a profile is refused exactly when it has a primary on two controls" (seed: u64) {
+  var rng = random.new(seed)
+  lamp = random_cells(edit rng)
+  var reasons = List<Text>()
+  for primary in primaries {
+    [one, other, ..] = lamp.knobs.filter(knob => knob.has(primary)) else continue
+    both = "\"c{one.coarse}\" and \"c{other.coarse}\""
+    reasons.push("{primary} is on both {both}, so describe just one cell")
+  }
+
+  _ = profile_xml.read(lamp.xml()) catch e {
+    expect reasons.has(e.reason)
+    return
+  }
+
+  expect reasons == []
+}
+
+// The model can't tell a second cell from a second dimmer in the same beam, and nor can the
+// program.
 test "the checklist names whatever could belong to a second cell or head, in either lamp" (
   seed: u64,
 ) {

@@ -97,9 +97,25 @@ pub fn lamp_of(edit rng: Rng, take knobs: List<Knob>) -> Lamp {
   Lamp { channel_count, knobs: patched }
 }
 
-// Any lamp that README.md allows: each control has a safe range, and there are three primaries or
-// none.
+// Any lamp that README.md allows. Each primary stays on the first control that has it.
 pub fn random_lamp(edit rng: Rng) -> Lamp {
+  var lamp = random_cells(edit rng), taken = Set<Text>()
+  for edit knob in lamp.knobs {
+    for edit span in knob.spans {
+      if taken.has(span.tag) {
+        span = Span { tag: "open", first: span.first, last: span.last }
+      }
+    }
+
+    taken.extend(primaries.filter(primary => knob.has(primary)))
+  }
+
+  lamp
+}
+
+// Each control has a safe range, and there are three primaries or none. But a primary may be on
+// several controls.
+pub fn random_cells(edit rng: Rng) -> Lamp {
   mixes = rng.below(2) == 0
   allowed = tags.filter(tag => mixes or not primaries.has(tag))
   safe = allowed.filter(tag => tag != "strobe" and tag != "reset")
@@ -143,6 +159,8 @@ pub fn Lamp.xml(self) -> Text {
 }
 
 pub fn Lamp.spans(self) -> List<Span> { @knobs.flat_map(knob => knob.spans) }
+
+pub fn Knob.has(self, tag: Str) -> Bool { @spans.any(span => span.tag == tag) }
 
 pub fn Knob.set(self, edit frame: [u8], value: Int) {
   if @fine is some(fine) {

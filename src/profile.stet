@@ -1,5 +1,5 @@
 // A fixture model: its controls, and the channels that carry them.
-import ./range { Amount, Meaning, Range }
+import ./range { Amount, Meaning, Primary, Range }
 
 // A DMX universe has 512 channels. They're counted from 0 here, and from 1 in files.
 pub type Channel = Int where 0 <= it < 512
@@ -90,6 +90,13 @@ pub fn Profile.new(name: Str, channel_count: Size, controls: [Control]) -> Profi
 
     if controls[..i].first_where(other => control.shares_channel(other)) is some(other) {
       fail InvalidProfile { reason: "\"{other.name}\" and \"{control.name}\" share a channel" }
+    }
+
+    for primary in Primary.all {
+      if not control.offers(:primary(primary)) { continue }
+      other = controls[..i].first_where(other => other.offers(:primary(primary))) else continue
+      both = "\"{other.name}\" and \"{control.name}\""
+      fail InvalidProfile { reason: "{primary.name} is on both {both}, so describe just one cell" }
     }
   }
 

@@ -27,7 +27,7 @@ fn read_fixture(fixture: Element) -> Profile {
   attributes.finish()
 
   controls = fixture.children.map(read_control)
-  mixed = Primary.all.count(primary => controls.any(control => mixes(control, primary)))
+  mixed = Primary.all.count(primary => controls.any(control => control.offers(:primary(primary))))
   if 0 < mixed < 3 {
     fail InvalidProfile { reason: "a lamp that mixes color needs <red>, <green> and <blue>" }
   }
@@ -80,10 +80,6 @@ spec fn has_number(element: Element, key: Str, number: Int) -> Bool {
 
 spec fn has_amount(element: Element, key: Str, amount: Amount) -> Bool {
   element.attributes.get(key) is some(text) and Number.read(text.trim()) == Number(amount)
-}
-
-fn mixes(control: Control, primary: Primary) -> Bool {
-  control.ranges.any(range => range.meaning == :primary(primary))
 }
 
 fn read_control(element: Element) -> Control {

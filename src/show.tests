@@ -110,13 +110,11 @@ test "an item names the setting that stands in, and not another control that's a
     .contains(`a: "frost" at 80 can't be reproduced, and becomes "frost" at 50`)
 }
 
-test "a bar with two cells isn't passed as faithful" {
-  cell = ["red", "green", "blue"].map(tag => "<{tag} from='0' to='255' start='0' end='100'/>")
-  bar = lamp((cell + cell).map(ranges => ranges[..]))
-  expect checklist_for(lamp([dimmer]), bar, "cue,lamp,1\n1,a,0") == """
+test "a blinder with two dimmers isn't passed as faithful" {
+  expect checklist_for(lamp([dimmer]), lamp([dimmer, dimmer]), "cue,lamp,1\n1,a,0") == """
     Rehearsal checklist: Lamp in place of Lamp
 
-    [ ] The substitute has several controls for red, green, blue, which are taken to act on one beam.
+    [ ] The substitute has several controls for brightness, which are taken to act on one beam.
         If they're separate cells or heads, the cues are WRONG, and a blackout may be lit.
 
     No cue needed an approximation.
