@@ -1,7 +1,7 @@
 // Chooses the substitute's values for a look.
 import ./draft { Draft, choices, intrusion, is_nearest, nearest }
 import ./look { Look, Reading, percent, shows }
-import ./profile { Profile }
+import ./profile { Control, Profile }
 import ./range { Filter, Meaning, Primary, distance }
 import ./tint { Tint }
 
@@ -52,10 +52,24 @@ spec fn has_own_controls(profile: Profile, axis: Meaning) -> Bool {
   }
 }
 
+// Several dimmers may each have a lamp of their own, so none passes light that it could stop.
+pub spec fn has_each_dimmer_out(substitute: Profile, shown: Look) -> Bool {
+  if substitute.controls.count(control => control.offers(:brightness)) > 1 {
+    every i, control in substitute.controls {
+      if control.offers(:brightness) and can_stop_light(control) { shown.is_stopped_by(i) }
+    }
+  }
+}
+
+spec fn can_stop_light(control: Control) -> Bool {
+  control.dims_to_zero() or control.offers(:closed)
+}
+
 // Where two things need the same control, the later step wins, so the most important come last.
 pub fn encode(substitute: Profile, wanted: Look) -> Encoded {
   claim if succeeds { shows(substitute, result.frame, result.look) }
   claim if succeeds and wanted.is_dark() { result.look.is_dark() }
+  claim if succeeds and wanted.is_dark() { has_each_dimmer_out(substitute, result.look) }
   claim if succeeds { has_only_asked_hazards(result.look, wanted) }
   claim if succeeds { is_aimed(substitute, wanted, result.look) }
   claim if not wanted.is_dark() or has_blackout(substitute) { succeeds }

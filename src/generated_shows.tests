@@ -84,13 +84,30 @@ fn stage_of(lamp: Lamp, row: Row) -> Stage {
 // The model's floats and the program's six places differ by less than this.
 const slack = 0.0001
 
+fn reaches_zero(span: Span) -> Bool {
+  (start, end) = span.ends()
+  span.tag == "brightness" and min(start, end) == 0.0
+}
+
 fn has_blackout(lamp: Lamp) -> Bool {
   lamp.spans().any(span => {
-    (start, end) = span.ends()
-    span.tag == "closed"
-      or (span.tag == "color" and span.rgb == [0, 0, 0])
-      or (span.tag == "brightness" and min(start, end) == 0.0)
+    span.tag == "closed" or (span.tag == "color" and span.rgb == [0, 0, 0]) or reaches_zero(span)
   })
+}
+
+// Which of the substitute's dimmers have to stop the light themselves.
+fn dimmers_due_out(substitute: Lamp, before: Stage) -> List<Knob> {
+  dimmers = substitute.knobs.filter(knob => knob.has("brightness"))
+  dimmers.filter(knob => {
+    before.level() == 0.0
+      and dimmers.size > 1
+      and (knob.has("closed") or knob.spans.any(reaches_zero))
+  })
+}
+
+fn is_out(knob: Knob, frame: [u8]) -> Bool {
+  knob.setting(frame) is some((span, amount))
+    and (span.tag == "closed" or (span.tag == "brightness" and amount == 0.0))
 }
 
 fn check_safety(before: Stage, after: Stage) {
@@ -217,6 +234,7 @@ test "a show keeps its rows and the rules, and its checklist has just what's due
     expect new_rows[i] == Row { ..row, frame: new_rows[i].frame }
     (before, after) = (stage_of(from, row), stage_of(to, new_rows[i]))
     check_safety(before, after)
+    for knob in dimmers_due_out(to, before) { expect is_out(knob, new_rows[i].frame) }
     listed =
       items.filter(item => item.cue == row.cue and item.lamp == row.lamp).map(item => item.text)
     check_items(listed, due_items(to, before, after))

@@ -95,6 +95,12 @@ pub fn Look.is_dark(self) -> Bool {
   @blocks(:red) and @blocks(:green) and @blocks(:blue)
 }
 
+// Whether this control is closed, or at 0%.
+pub spec fn Look.is_stopped_by(self, control: Int) -> Bool {
+  @readings.get(control) is some(own)
+    and (own.meaning is :closed or (own.meaning is :brightness and own.amount == 0))
+}
+
 // Whether the lamp neither strobes nor resets.
 pub spec fn Look.is_steady(self) -> Bool {
   @readings.all(reading => not reading.meaning.is_hazard())

@@ -171,6 +171,15 @@ pub fn Knob.set(self, edit frame: [u8], value: Int) {
   }
 }
 
+// The range that the control is in, and its amount there.
+pub fn Knob.setting(self, frame: [u8]) -> (Span, F64)? {
+  var value = Int(frame[@coarse - 1])
+  if @fine is some(fine) { value = value * 256 + frame[fine - 1] }
+  span = try @spans.first_where(span => span.first <= value <= span.last)
+  (start, end) = span.ends()
+  (span, start + (end - start) * F64(value - span.first) / F64(max(span.last - span.first, 1)))
+}
+
 // Every control is in one of its ranges, and often at one end of it.
 pub fn Lamp.random_frame(self, edit rng: Rng) -> List<u8> {
   var frame = List.filled(@channel_count, u8(0))
@@ -194,11 +203,7 @@ pub fn Stage.level(self) -> F64 { @dimmer * @peak() }
 pub fn Lamp.stage(self, frame: [u8]) -> Stage? {
   var stage = Stage {}
   for knob in @knobs {
-    var value = Int(frame[knob.coarse - 1])
-    if knob.fine is some(fine) { value = value * 256 + frame[fine - 1] }
-    span = try knob.spans.first_where(span => span.first <= value <= span.last)
-    (start, end) = span.ends()
-    amount = start + (end - start) * F64(value - span.first) / F64(max(span.last - span.first, 1))
+    (span, amount) = try knob.setting(frame)
     if span.tag == "closed" { stage.dimmer = 0.0 }
     if span.tag == "brightness" { stage.dimmer *= amount / 100.0 }
     for i, edit share in stage.color {

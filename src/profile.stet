@@ -25,6 +25,12 @@ pub fn Control.offers(self, meaning: Meaning) -> Bool {
   @ranges.any(range => range.meaning == meaning)
 }
 
+pub spec fn Control.dims_to_zero(self) -> Bool {
+  any range in @ranges {
+    range.meaning is :brightness and min(range.start, range.end) == 0
+  }
+}
+
 pub fn Control.has_ordered_ranges(self) -> Bool {
   every i in 0..@ranges.size {
     every j in 0..i { @ranges[j].last < @ranges[i].first }
@@ -135,11 +141,7 @@ pub fn Profile.reaches(self, meaning: Meaning, amount: Amount) -> Bool {
 }
 
 pub spec fn Profile.dims_to_zero(self) -> Bool {
-  any control in @controls {
-    any range in control.ranges {
-      range.meaning is :brightness and min(range.start, range.end) == 0
-    }
-  }
+  any control in @controls { control.dims_to_zero() }
 }
 
 // Lays out one value for each control as a frame.
