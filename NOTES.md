@@ -42,6 +42,7 @@
 7. The new cues have one row for each old one, in order, under the same cue and lamp.
 8. A lit lamp stays lit and points within 0.5° of where it did, or the checklist says so under its
    cue and lamp.
+9. In a dark cue, a substitute with several dimmers has none passing light that could stop it.
 
 ## Other rules
 - One row that can't be translated refuses the whole show, and nothing is written.
@@ -55,6 +56,9 @@
 - The shutter closes where the original's does, or where the dimmer can't make the lamp dark.
   Failing those, the primaries go to 0, and last a black slot goes in. Two colored filters are never
   crossed to make a blackout.
+- In a dark cue, each of several controls for brightness, even a switch, goes to 0%, or closes if it
+  has no 0%. One that's already closed stays so. One that can do neither is set as in a lit cue,
+  where one dimmer takes the level and the others rest at full.
 - A substitute that mixes color does so with its wheels open. Otherwise it gets its one nearest
   filter, and the dimmer makes up for the filter's density as far as it can. Of two shades of one
   color, it gets the show's own, or else the brighter.

@@ -76,6 +76,8 @@ to:
   manages that. For any other it's checked at run time, on every row, and the show is refused if it
   fails.
 - With one of those three, a row is refused only if it has a value in none of the original's ranges.
+- If the substitute has brightness on several controls, a dark cue leaves each of them at 0% or
+  closed, unless it has neither.
 - Every angle beyond the substitute's reach gets a note, and so does every reset.
 - A lit lamp stays lit, or gets a note. Each of its angles is reproduced within 0.5°, and each
   effect and strobe within 5%, or gets a note. So does an effect that's on where the show's is off.

@@ -196,6 +196,27 @@ pub fn Draft.aim_level(edit self, meaning: Meaning, level: Amount) {
   if open.first() is some(first) { @apply(first) }
 }
 
+// Has this one control stop all the light if it can, by 0% or else by closing. One that already
+// does is left as it is.
+pub fn Draft.stop_light(edit self, index: Size) {
+  proved require index < @profile.controls.size
+  claim @profile == old @profile
+  claim if @profile.controls[index].can_stop_light() { @look.is_stopped_by(index) }
+  claim @look == old @look or @look.is_stopped_by(index)
+  claim every i in 0..@values.size { i == index or @look.readings[i] == (old @look).readings[i] }
+
+  own = @look.readings[index]
+  if own.meaning is :closed or own == Reading { meaning: :brightness, amount: 0 } { return }
+  ranges = @profile.controls[index].ranges
+  range = ranges.first_where(
+    range => range.meaning is :brightness and min(range.start, range.end) == 0
+  )
+    else ranges.first_where(range => range.meaning is :closed)
+    else return
+  Setting { value, reading } = Setting.of(range, range.value_for(0))
+  @apply(Choice { control: index, value, reading })
+}
+
 pub fn Draft.frame(self) -> List<u8> {
   claim shows(@profile, result, @look)
 

@@ -1,7 +1,7 @@
 // Chooses the substitute's values for a look.
 import ./draft { Draft, choices, intrusion, is_nearest, nearest }
 import ./look { Look, Reading, percent, shows }
-import ./profile { Control, Profile }
+import ./profile { Profile }
 import ./range { Filter, Meaning, Primary, distance }
 import ./tint { Tint }
 
@@ -56,13 +56,9 @@ spec fn has_own_controls(profile: Profile, axis: Meaning) -> Bool {
 pub spec fn has_each_dimmer_out(substitute: Profile, shown: Look) -> Bool {
   if substitute.controls.count(control => control.offers(:brightness)) > 1 {
     every i, control in substitute.controls {
-      if control.offers(:brightness) and can_stop_light(control) { shown.is_stopped_by(i) }
+      if control.offers(:brightness) and control.can_stop_light() { shown.is_stopped_by(i) }
     }
   }
-}
-
-spec fn can_stop_light(control: Control) -> Bool {
-  control.dims_to_zero() or control.offers(:closed)
 }
 
 // Where two things need the same control, the later step wins, so the most important come last.
@@ -84,7 +80,13 @@ pub fn encode(substitute: Profile, wanted: Look) -> Encoded {
   set_effects(edit draft, wanted)
   set_angles(edit draft, wanted)
   set_brightness(edit draft, wanted)
-  if wanted.is_dark() { black_out(edit draft, wanted) } else { set_strobes(edit draft, wanted) }
+  if wanted.is_dark() {
+    black_out(edit draft, wanted)
+    take_dimmers_out(edit draft)
+  } else {
+    set_strobes(edit draft, wanted)
+  }
+
   Encoded { frame: draft.frame(), look: draft.look }
 }
 
@@ -296,4 +298,18 @@ fn black_slot(profile: Profile) -> Filter? {
   }
 
   none
+}
+
+// The lamp is dark by now if it has one beam, but each of several dimmers may have its own.
+fn take_dimmers_out(edit draft: Draft) {
+  claim stays_steady(old draft, draft)
+  claim keeps_angles(old draft, draft)
+  claim if (old draft).look.is_dark() { draft.look.is_dark() }
+  claim has_each_dimmer_out(draft.profile, draft.look)
+
+  controls = draft.profile.controls
+  if controls.count(control => control.offers(:brightness)) <= 1 { return }
+  for index, control in controls {
+    if control.offers(:brightness) { draft.stop_light(index) }
+  }
 }

@@ -31,6 +31,8 @@ pub spec fn Control.dims_to_zero(self) -> Bool {
   }
 }
 
+pub spec fn Control.can_stop_light(self) -> Bool { @dims_to_zero() or @offers(:closed) }
+
 pub fn Control.has_ordered_ranges(self) -> Bool {
   every i in 0..@ranges.size {
     every j in 0..i { @ranges[j].last < @ranges[i].first }
