@@ -1,5 +1,8 @@
 // The exact values that a dark cue gets, on each kind of substitute.
+import ./encode { CannotGoDark }
 import ./lamps { lamp }
+import ./look { Reading }
+import ./notes { Note }
 import ./profile { Profile }
 import ./translation { translate }
 
@@ -24,4 +27,46 @@ test "each of several dimmers stops the light if it can, whatever made the cue d
   expect frame_for(original, substitute, [0, 100]) == [109, 0, 0, 0, 255]
   expect frame_for(original, substitute, [255, 0]) == [0, 0, 0, 0, 255]
   expect frame_for(original, substitute, [51, 100]) == [109, 51, 255, 1, 255]
+}
+
+const scanner = """
+  <closed from='0' to='9'/><brightness from='10' to='199' start='0' end='100'/>
+  <reset from='200' to='255'/>
+  """
+
+const reset = Note.missed(Reading { meaning: :reset, amount: 0 })
+
+test "a dimmer's control that's closed or on a reset takes the dimmer down and closes the shutter" {
+  (original, spot) = (lamp([scanner]), lamp([dimmer, shutter]))
+  (closed, resetting) = (translate(original, spot, [0]), translate(original, spot, [230]))
+  expect resetting.frame == [0, 0] and resetting.notes == [reset]
+  expect closed.frame == [0, 0] and closed.notes == []
+}
+
+test "a shutter on a reset is closed, and leaves the dimmer up" {
+  spot = lamp([dimmer, shutter])
+  translation = translate(spot, spot, [51, 230])
+  expect translation.frame == [51, 0] and translation.notes == [reset]
+}
+
+test "a dimmer on a reset is at 0, and leaves the shutter open" {
+  original =
+    lamp(["<brightness from='0' to='199' start='0' end='100'/><reset from='200' to='255'/>"])
+  translation = translate(original, lamp([dimmer, shutter]), [230])
+  expect translation.frame == [0, 109] and translation.notes == [reset]
+}
+
+test "a substitute that can't go dark refuses a reset on the shutter" {
+  (spot, substitute) = (lamp([dimmer, shutter]), lamp([glow]))
+  expect frame_for(spot, substitute, [255, 100]) == [255]
+  expect translate(spot, substitute, [255, 230]) fails CannotGoDark {}
+}
+
+test "a reset on another control, or an idle dimmer or shutter, is still lit" {
+  original = lamp([
+    "<closed from='0' to='0'/><brightness from='1' to='9' start='0' end='100'/><idle from='10' to='10'/>",
+    "<idle from='0' to='0'/><reset from='1' to='1'/>",
+  ])
+
+  expect frame_for(original, lamp([dimmer, shutter]), [10, each(u8(0), 1)]) == [255, 109]
 }
