@@ -129,7 +129,12 @@ fn stage_of(layouts: [Layout], frame: [u8]) -> Stage {
       :navy => stage.pass(0.0, 0.0, 128.0 / 255.0)
       :gobo => stage.has_gobo = true
       :slow_strobe | :fast_strobe => stage.strobes.push(amount)
-      :reset => stage.resets = true
+      :reset => {
+        stage.resets = true
+        if [Kind.closed, :dimmer, :weak_dimmer].any(own => has_kind([layout], own)) {
+          stage.pass(0.0, 0.0, 0.0)
+        }
+      }
     }
   }
 

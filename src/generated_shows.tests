@@ -98,11 +98,13 @@ fn has_blackout(lamp: Lamp) -> Bool {
 // Which of the substitute's dimmers have to stop the light themselves.
 fn dimmers_due_out(substitute: Lamp, before: Stage) -> List<Knob> {
   dimmers = substitute.knobs.filter(knob => knob.has("brightness"))
-  dimmers.filter(knob => {
-    before.level() == 0.0
-      and dimmers.size > 1
-      and (knob.has("closed") or knob.spans.any(reaches_zero))
-  })
+  if dimmers.size > 1 and before.level() == 0.0 {
+    dimmers.filter(knob => knob.has("closed") or knob.spans.any(reaches_zero))
+  } else if before.dimmer == 0.0 {
+    dimmers.filter(knob => knob.spans.any(reaches_zero))
+  } else {
+    []
+  }
 }
 
 fn is_out(knob: Knob, frame: [u8]) -> Bool {
@@ -262,9 +264,8 @@ test "a well-equipped substitute gives the same light at the same angles" (seed:
   new_rows = rows_in(relight(from, to, sheet_of(edit rng, from, rows)).cues, to)
   for i, row in rows {
     (before, after) = (stage_of(from, row), stage_of(to, new_rows[i]))
-    for at in 0..3 {
-      expect (after.dimmer * after.color[at] - before.dimmer * before.color[at]).abs() <= slack
-    }
+    for at in 0..3 { expect (after.light(at) - before.light(at)).abs() <= slack }
+    expect after.is_shut == before.is_shut
 
     for asked in before.acts {
       if asked.tag != "angle" or before.acts.count(other => is_alike(other, asked)) > 1 { continue }

@@ -194,17 +194,34 @@ pub fn Lamp.random_frame(self, edit rng: Rng) -> List<u8> {
 
 // An angle, an effect that's on, a strobe or a reset.
 pub data Act { tag: Text, name: Text, amount: F64 }
-pub data Stage { dimmer: F64 = 1.0, color: [F64; 3] = [1.0, 1.0, 1.0], acts: List<Act> = [] }
+
+pub data Stage {
+  is_shut: Bool = false,
+  dimmer: F64 = 1.0,
+  color: [F64; 3] = [1.0, 1.0, 1.0],
+  acts: List<Act> = [],
+}
 
 pub fn Stage.peak(self) -> F64 { max(@color[0], max(@color[1], @color[2])) }
-pub fn Stage.level(self) -> F64 { @dimmer * @peak() }
+
+pub fn Stage.level(self) -> F64 {
+  if @is_shut { 0.0 } else { @dimmer * @peak() }
+}
+
+pub fn Stage.light(self, primary: Int) -> F64 {
+  if @is_shut { 0.0 } else { @dimmer * @color[primary] }
+}
 
 // It's none if a control's value is in a gap.
 pub fn Lamp.stage(self, frame: [u8]) -> Stage? {
   var stage = Stage {}
   for knob in @knobs {
     (span, amount) = try knob.setting(frame)
-    if span.tag == "closed" { stage.dimmer = 0.0 }
+    if span.tag is "closed" | "reset" {
+      if knob.has("closed") { stage.is_shut = true }
+      if knob.has("brightness") { stage.dimmer = 0.0 }
+    }
+
     if span.tag == "brightness" { stage.dimmer *= amount / 100.0 }
     for i, edit share in stage.color {
       if span.tag == primaries[i] { share *= amount / 100.0 }

@@ -13,6 +13,7 @@ pub fn translate(original: Profile, substitute: Profile, frame: [u8]) -> Transla
   claim if succeeds { shows(original, frame, result.wanted) }
   claim if succeeds { shows(substitute, result.frame, result.shown) }
   claim if succeeds and result.wanted.is_dark() { result.shown.is_dark() }
+  claim if succeeds and resets_dimmer_or_shutter(original, frame) { result.shown.is_dark() }
   claim if succeeds and result.wanted.is_dark() { has_each_dimmer_out(substitute, result.shown) }
   claim if succeeds { has_only_asked_hazards(result.shown, result.wanted) }
   claim if succeeds { is_aimed(substitute, result.wanted, result.shown) }
@@ -36,6 +37,15 @@ pub fn translate(original: Profile, substitute: Profile, frame: [u8]) -> Transla
   encoded = encode(substitute, wanted)
   notes = compare(substitute, wanted, encoded.look)
   Translation { wanted, frame: encoded.frame, shown: encoded.look, notes }
+}
+
+spec fn resets_dimmer_or_shutter(profile: Profile, frame: [u8]) -> Bool {
+  any control in profile.controls {
+    any range in control.ranges { range.meaning is :brightness | :closed }
+      and any range in control.ranges {
+        range.meaning is :reset and range.has(control.value_in(frame))
+      }
+  }
 }
 
 spec fn is_described(profile: Profile, frame: [u8]) -> Bool {
