@@ -1,10 +1,6 @@
 # Notes
 
 ## Open questions about the spec
-- **Is a lamp lit while its dimmer's or shutter's control is on a reset, or idle?** We say yes, since
-  nothing in its profile stops the light. So a reset in a blackout brings the substitute up to full
-  if no other control keeps it dark, and the checklist names only the reset. The alternative is to
-  count that cue as dark.
 - **Is it dark enough when the colors are all at 0?** We say yes. So a blackout that's made by red,
   green and blue leaves a substitute's dimmer up and its shutter open, behind its three flags. Real
   flags leak. The alternative is to take the dimmer down too, which changes the curve of the fade.
@@ -34,7 +30,8 @@
 ## Rules that must always hold
 1. Every channel of a new cue is a whole number from 0 to 255, and a value that's spread over two
    channels arrives whole.
-2. A lamp that's dark in a cue is dark in the new cue.
+2. A lamp that's dark in a cue is dark in the new cue, also while its dimmer or shutter is on a
+   reset.
 3. The substitute never resets, and only strobes where the show strobes, at the show's rate.
 4. Every angle that the substitute can't reach is on the checklist, with its cue.
 5. Every effect that the audience would miss is on the checklist, with its cue.

@@ -58,6 +58,10 @@ line from `start` to `end`, up or down.
 Axes and effects are matched by name, ignoring case, so use the same names and units in both
 profiles. Mark every range that flashes as a `strobe`, since the rules below go by the profile.
 
+In the original, a control that has a `closed` range counts as closed while it's on a `reset`. One
+that has a `brightness` range counts as dimmed to 0 while it's on a `reset` or a `closed` range. One
+that has both counts as both. A reset on any other control leaves the light as it is.
+
 ## Limits
 - **Cells.** A profile describes one beam. For a lamp with several cells or heads, describe just one,
   and give each a row of its own in the cues. A profile that has the same primary on more than one
@@ -72,9 +76,9 @@ to:
 - The substitute is never sent a reset. It strobes only where the original is lit and strobing, and
   within 5% of its rate.
 - A dark lamp stays dark. Dark means that a closed shutter, a dimmer at 0 or the colors stop all
-  three primaries. A substitute with a shutter, a dimmer that reaches 0 or a #000000 slot always
-  manages that. For any other it's checked at run time, on every row, and the show is refused if it
-  fails.
+  three primaries, or that the original's dimmer or shutter is on a reset. A substitute with a
+  shutter, a dimmer that reaches 0 or a #000000 slot always manages that. For any other it's checked
+  at run time, on every row, and the show is refused if it fails.
 - With one of those three, a row is refused only if it has a value in none of the original's ranges.
 - If the substitute has brightness on several controls, a dark cue leaves each of them at 0% or
   closed, unless it has neither.

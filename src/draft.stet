@@ -1,5 +1,5 @@
 // A frame in the making. It's only changed by asking for a meaning, and always knows its own look.
-import ./look { Look, Reading, fraction, reading_of, shows }
+import ./look { Look, Reading, dimmed_out, fraction, reading_of, shows }
 import ./profile { Control, Profile }
 import ./range { Amount, Meaning, Range, distance }
 
@@ -206,7 +206,7 @@ pub fn Draft.stop_light(edit self, index: Size) {
   claim every i in 0..@values.size { i == index or @look.readings[i] == (old @look).readings[i] }
 
   own = @look.readings[index]
-  if own.meaning is :closed or own == Reading { meaning: :brightness, amount: 0 } { return }
+  if own.meaning is :closed or own == dimmed_out { return }
   ranges = @profile.controls[index].ranges
   range = ranges.first_where(
     range => range.meaning is :brightness and min(range.start, range.end) == 0

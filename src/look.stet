@@ -21,7 +21,11 @@ pub fn Reading.passes_for(self, wanted: Reading) -> Bool {
     }
 }
 
-// One reading for each of the lamp's controls.
+pub const shut = Reading { meaning: :closed, amount: 0 }
+pub const dimmed_out = Reading { meaning: :brightness, amount: 0 }
+
+// One reading for each of the lamp's controls. The original's may end with more, for what its
+// controls also count as.
 pub data Look { readings: List<Reading> }
 
 pub fn reading_of(control: Control, value: u16) -> Reading? {
@@ -46,6 +50,34 @@ pub spec fn shows(profile: Profile, frame: [u8], look: Look) -> Bool {
     }
 }
 
+// Like `shows`, for the original. A shutter on a reset also counts as closed, and a dimmer that's
+// closed or on a reset as at 0.
+pub spec fn asks_for(profile: Profile, frame: [u8], look: Look) -> Bool {
+  count = profile.controls.size
+  frame.size == profile.channel_count
+    and look.readings.size >= count
+    and (every i, control in profile.controls {
+      reading_of(control, control.value_in(frame)) == look.readings[i]
+    })
+    and look.readings[count..].all(extra => extra == shut or extra == dimmed_out)
+    and look.readings[count..].has(shut)
+      == profile.controls.any(control => counts_as_shut(control, frame))
+    and look.readings[count..].has(dimmed_out)
+      == profile.controls.any(control => counts_as_dimmed_out(control, frame))
+}
+
+spec fn counts_as_shut(control: Control, frame: [u8]) -> Bool {
+  control.offers(:closed) and is_on(control, :reset, frame)
+}
+
+spec fn counts_as_dimmed_out(control: Control, frame: [u8]) -> Bool {
+  control.offers(:brightness) and (is_on(control, :closed, frame) or is_on(control, :reset, frame))
+}
+
+spec fn is_on(control: Control, meaning: Meaning, frame: [u8]) -> Bool {
+  reading_of(control, control.value_in(frame)) is some(reading) and reading.meaning == meaning
+}
+
 pub data UnknownValue { control: Text, value: u16 }
 
 // A value in a gap between ranges is refused, since nobody can say whether the lamp is dark there.
@@ -53,15 +85,22 @@ pub fn decode(profile: Profile, frame: [u8]) -> Look {
   require frame.size == profile.channel_count
   claim fails
     == profile.controls.any(control => reading_of(control, control.value_in(frame)) is none)
-  claim if succeeds { shows(profile, frame, result) }
+  claim if succeeds { asks_for(profile, frame, result) }
 
-  var readings = List<Reading>()
-  for control in profile.controls {
+  var readings = List<Reading>(), is_shut = false, is_dimmed_out = false
+  for at, control in profile.controls {
+    invariant is_shut == profile.controls[..at].any(done => counts_as_shut(done, frame))
+    invariant is_dimmed_out == profile.controls[..at].any(done => counts_as_dimmed_out(done, frame))
+
     value = control.value_in(frame)
     reading = reading_of(control, value) else fail UnknownValue { control: control.name, value }
+    if reading.meaning is :reset and control.offers(:closed) { is_shut = true }
+    if reading.meaning is :closed | :reset and control.offers(:brightness) { is_dimmed_out = true }
     readings.push(reading)
   }
 
+  if is_shut { readings.push(shut) }
+  if is_dimmed_out { readings.push(dimmed_out) }
   Look { readings }
 }
 

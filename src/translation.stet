@@ -1,6 +1,6 @@
 // Translates one lamp's part in one cue.
 import ./encode { encode, has_blackout, has_each_dimmer_out, has_only_asked_hazards, is_aimed }
-import ./look { Look, decode, shows }
+import ./look { Look, asks_for, decode, shows }
 import ./notes { Note, compare, is_accounted_for, is_beam_accounted_for, is_warranted }
 import ./profile { Profile }
 
@@ -10,7 +10,7 @@ pub fn translate(original: Profile, substitute: Profile, frame: [u8]) -> Transla
   require frame.size == original.channel_count
 
   // The two looks are what the old and the new bytes really do, so the rules are about those bytes.
-  claim if succeeds { shows(original, frame, result.wanted) }
+  claim if succeeds { asks_for(original, frame, result.wanted) }
   claim if succeeds { shows(substitute, result.frame, result.shown) }
   claim if succeeds and result.wanted.is_dark() { result.shown.is_dark() }
   claim if succeeds and resets_dimmer_or_shutter(original, frame) { result.shown.is_dark() }
