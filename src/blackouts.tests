@@ -1,6 +1,6 @@
 // The exact values that a dark cue gets, on each kind of substitute.
 import ./encode { CannotGoDark }
-import ./lamps { lamp }
+import ./lamps { house_par, lamp, touring_spot }
 import ./look { Reading }
 import ./notes { Note }
 import ./profile { Profile }
@@ -69,4 +69,44 @@ test "a reset on another control, or an idle dimmer or shutter, is still lit" {
   ])
 
   expect frame_for(original, lamp([dimmer, shutter]), [10, each(u8(0), 1)]) == [255, 109]
+}
+
+// A lamp with this control, and then cyan, magenta and yellow flags.
+fn wash(first: Str) -> Profile {
+  flags = ["red", "green", "blue"].map(tag => "<{tag} from='0' to='255' start='100' end='0'/>")
+  lamp([first, flags[0], flags[1], flags[2]])
+}
+
+test "a blackout by red, green and blue takes the dimmer down behind the flags" {
+  translation = translate(house_par(), wash(dimmer), [0, 0, 0])
+  expect translation.frame == [0, 255, 255, 255] and translation.notes == []
+
+  // The dimmer, the shutter, which stays open, and the flags.
+  expect frame_for(house_par(), touring_spot(), [0, 0, 0])[4..9] == [0, 47, 255, 255, 255]
+  expect frame_for(house_par(), touring_spot(), [0, 0, 1])[4..9] == [255, 47, 255, 255, 254]
+}
+
+test "so does a black slot, or two filters with no color in common" {
+  wheels = lamp([
+    dimmer,
+    "<color name='red' rgb='#ff0000' from='0' to='0'/><color name='blank' rgb='#000000' from='1' to='1'/>",
+    "<open from='0' to='0'/><color name='cyan' rgb='#00ffff' from='1' to='1'/>",
+  ])
+
+  frame = each([u8(51), 1, 0], [u8(51), 0, 1])
+  expect frame_for(wheels, wash(dimmer), frame) == [0, 255, 255, 255]
+}
+
+test "behind the flags, only a dimmer that fades to 0 goes out" {
+  off = "<brightness from='0' to='0' start='0' end='0'/>"
+  (control, value) = each(
+    ("{off}<brightness from='1' to='255' start='1' end='100'/>", 0),
+    ("<brightness from='0' to='2' start='100' end='0'/>", 2),
+    ("<brightness from='0' to='1' start='0' end='100'/>", 1),
+    ("{off}<brightness from='1' to='1' start='100' end='100'/>", 1),
+    (switch, 1),
+    (glow, 255),
+    (shut_glow, 255),
+  )
+  expect frame_for(house_par(), wash(control), [0, 0, 0]) == [u8(value), 255, 255, 255]
 }
