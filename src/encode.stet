@@ -1,7 +1,7 @@
 // Chooses the substitute's values for a look.
 import ./draft { Draft, choices, intrusion, is_nearest, nearest }
 import ./look { Look, Reading, percent, shows }
-import ./profile { Profile }
+import ./profile { Control, Profile }
 import ./range { Filter, Meaning, Primary, distance }
 import ./tint { Tint }
 
@@ -61,11 +61,39 @@ pub spec fn has_each_dimmer_out(substitute: Profile, shown: Look) -> Bool {
   }
 }
 
+// Real flags leak, so a blackout that the show makes with its colors isn't left to the
+// substitute's.
+pub spec fn is_backed_by_dimmer(substitute: Profile, wanted: Look, shown: Look) -> Bool {
+  if has_no_color_left(wanted) {
+    every i, control in substitute.controls {
+      if control.dims_to_zero() and has_level_between(control) { shown.is_stopped_by(i) }
+    }
+  }
+}
+
+spec fn has_no_color_left(look: Look) -> Bool {
+  every primary: Primary {
+    any reading in look.readings {
+      (reading.meaning == :primary(primary) and reading.amount == 0)
+        or (reading.meaning is :color(filter) and filter.passes(primary) == 0)
+    }
+  }
+}
+
+spec fn has_level_between(control: Control) -> Bool {
+  any range in control.ranges {
+    any value: u16 {
+      range.meaning is :brightness and range.has(value) and 0 < range.amount_at(value) < 100
+    }
+  }
+}
+
 // Where two things need the same control, the later step wins, so the most important come last.
 pub fn encode(substitute: Profile, wanted: Look) -> Encoded {
   claim if succeeds { shows(substitute, result.frame, result.look) }
   claim if succeeds and wanted.is_dark() { result.look.is_dark() }
   claim if succeeds and wanted.is_dark() { has_each_dimmer_out(substitute, result.look) }
+  claim if succeeds { is_backed_by_dimmer(substitute, wanted, result.look) }
   claim if succeeds { has_only_asked_hazards(result.look, wanted) }
   claim if succeeds { is_aimed(substitute, wanted, result.look) }
   claim if not wanted.is_dark() or has_blackout(substitute) { succeeds }

@@ -102,9 +102,18 @@ fn dimmers_due_out(substitute: Lamp, before: Stage) -> List<Knob> {
     dimmers.filter(knob => knob.has("closed") or knob.spans.any(reaches_zero))
   } else if before.dimmer == 0.0 {
     dimmers.filter(knob => knob.spans.any(reaches_zero))
+  } else if before.peak() == 0.0 {
+    dimmers.filter(knob => knob.spans.any(reaches_zero) and not is_switch(knob))
   } else {
     []
   }
+}
+
+fn is_switch(knob: Knob) -> Bool {
+  knob.spans.filter(span => span.tag == "brightness").all(span => {
+    middle = (span.first + span.last) / 2
+    [span.first, middle, span.last].all(value => [0.0, 100.0].has(span.amount_at(value)))
+  })
 }
 
 fn is_out(knob: Knob, frame: [u8]) -> Bool {
@@ -266,6 +275,7 @@ test "a well-equipped substitute gives the same light at the same angles" (seed:
     (before, after) = (stage_of(from, row), stage_of(to, new_rows[i]))
     for at in 0..3 { expect (after.light(at) - before.light(at)).abs() <= slack }
     expect after.is_shut == before.is_shut
+    if before.dimmer == 0.0 or before.peak() == 0.0 { expect after.dimmer == 0.0 }
 
     for asked in before.acts {
       if asked.tag != "angle" or before.acts.count(other => is_alike(other, asked)) > 1 { continue }
@@ -274,6 +284,29 @@ test "a well-equipped substitute gives the same light at the same angles" (seed:
       expect after.acts.any(
         own => is_alike(own, asked) and (own.amount - asked.amount).abs() < 0.0042
       )
+    }
+  }
+}
+
+test "a blackout by color takes out a dimmer that fades to 0, and leaves any other as it was" (
+  seed: u64,
+) {
+  var rng = random.new(seed)
+  tags = ["brightness", pick(edit rng, ["brightness", "open", "closed", "reset"])]
+  dimmer = random_knob(edit rng, tags.map(tag => random_span(edit rng, tag)))
+  flags = primaries.map(tag => Knob { spans: [Span { tag, scale: (100.0, 0.0), last: 255 }] })
+  (from, to) = (lamp_of(edit rng, flags), lamp_of(edit rng, flags + [dimmer]))
+  sheet = "cue,lamp,remark,1,2,3\nwhite,a,,0,0,0\nblack,a,,255,255,255"
+  [white, black] = rows_in(relight(from, to, sheet).cues, to) else panic("there are two rows")
+
+  for knob in to.knobs {
+    (span, amount) = knob.setting(black.frame) else panic("the value is in a gap")
+    if knob.spans.any(reaches_zero) and not is_switch(knob) {
+      expect span.tag == "brightness" and amount == 0.0
+    } else if knob.has("brightness") {
+      expect knob.setting(black.frame) == knob.setting(white.frame)
+    } else {
+      expect amount == 0.0
     }
   }
 }

@@ -15,6 +15,11 @@ pub data Span {
 
 pub fn Span.ends(self) -> (F64, F64) { @scale else (100.0, 100.0) }
 
+pub fn Span.amount_at(self, value: Int) -> F64 {
+  (start, end) = @ends()
+  start + (end - start) * F64(value - @first) / F64(max(@last - @first, 1))
+}
+
 // Channels are counted from 1.
 pub data Knob { coarse: Int = 0, fine: Int? = none, spans: List<Span> }
 pub data Lamp { channel_count: Int, knobs: List<Knob> }
@@ -176,8 +181,7 @@ pub fn Knob.setting(self, frame: [u8]) -> (Span, F64)? {
   var value = Int(frame[@coarse - 1])
   if @fine is some(fine) { value = value * 256 + frame[fine - 1] }
   span = try @spans.first_where(span => span.first <= value <= span.last)
-  (start, end) = span.ends()
-  (span, start + (end - start) * F64(value - span.first) / F64(max(span.last - span.first, 1)))
+  (span, span.amount_at(value))
 }
 
 // Every control is in one of its ranges, and often at one end of it.
