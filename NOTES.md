@@ -1,9 +1,6 @@
 # Notes
 
 ## Open questions about the spec
-- **Is it dark enough when the colors are all at 0?** We say yes. So a blackout that's made by red,
-  green and blue leaves a substitute's dimmer up and its shutter open, behind its three flags. Real
-  flags leak. The alternative is to take the dimmer down too, which changes the curve of the fade.
 - **Which file formats?** The spec names none, so the program has its own XML profile and a CSV cue
   sheet. Profiles in a maker's or a desk's format have to be rewritten.
 - **May a strobe be carried over at all?** We say yes, but only as a match and never as an
@@ -56,6 +53,9 @@
 - In a dark cue, each of several controls for brightness, even a switch, goes to 0%, or closes if it
   has no 0%. One that's already closed stays so. One that can do neither is set as in a lit cue,
   where one dimmer takes the level and the others rest at full.
+- Where the original's colors stop all its light, the substitute's dimmer also goes to 0%, if its
+  control has 0% and a level between off and full. Its colors and shutter are set as in any other
+  dark cue, so a dimmer's control that closes with the original's shutter stays closed.
 - A substitute that mixes color does so with its wheels open. Otherwise it gets its one nearest
   filter, and the dimmer makes up for the filter's density as far as it can. Of two shades of one
   color, it gets the show's own, or else the brighter.

@@ -82,6 +82,7 @@ to:
 - With one of those three, a row is refused only if it has a value in none of the original's ranges.
 - If the substitute has brightness on several controls, a dark cue leaves each of them at 0% or
   closed, unless it has neither.
+- Where the original's colors stop all its light, a dimmer that fades to 0 is at 0% or closed too.
 - Every angle beyond the substitute's reach gets a note, and so does every reset.
 - A lit lamp stays lit, or gets a note. Each of its angles is reproduced within 0.5°, and each
   effect and strobe within 5%, or gets a note. So does an effect that's on where the show's is off.

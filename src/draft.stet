@@ -208,11 +208,8 @@ pub fn Draft.stop_light(edit self, index: Size) {
   own = @look.readings[index]
   if own.meaning is :closed or own == dimmed_out { return }
   ranges = @profile.controls[index].ranges
-  range = ranges.first_where(
-    range => range.meaning is :brightness and min(range.start, range.end) == 0
-  )
-    else ranges.first_where(range => range.meaning is :closed)
-    else return
+  zero = ranges.first_where(range => range.dims_to_zero())
+  range = zero else ranges.first_where(range => range.meaning is :closed) else return
   Setting { value, reading } = Setting.of(range, range.value_for(0))
   @apply(Choice { control: index, value, reading })
 }

@@ -2,7 +2,7 @@
 import ./draft { Draft, choices, intrusion, is_nearest, nearest }
 import ./look { Look, Reading, percent, shows }
 import ./profile { Control, Profile }
-import ./range { Filter, Meaning, Primary, distance }
+import ./range { Filter, Meaning, Primary, Range, distance }
 import ./tint { Tint }
 
 pub data Encoded { frame: List<u8>, look: Look }
@@ -110,7 +110,7 @@ pub fn encode(substitute: Profile, wanted: Look) -> Encoded {
   set_brightness(edit draft, wanted)
   if wanted.is_dark() {
     black_out(edit draft, wanted)
-    take_dimmers_out(edit draft)
+    take_dimmers_out(edit draft, wanted)
   } else {
     set_strobes(edit draft, wanted)
   }
@@ -136,11 +136,13 @@ fn mixes_color(profile: Profile) -> Bool {
 
 // A switch isn't one, since it has no level between off and full.
 fn has_dimmer(profile: Profile) -> Bool {
-  profile.controls.any(control => control.ranges.any(range => {
-    range.meaning is :brightness
-      and max(range.start, range.end) > 0
-      and min(range.start, range.end) < 100
-  }))
+  profile.controls.any(control => control.ranges.any(is_dimming))
+}
+
+fn is_dimming(range: Range) -> Bool {
+  range.meaning is :brightness
+    and max(range.start, range.end) > 0
+    and min(range.start, range.end) < 100
 }
 
 // A lamp that mixes color and has no dimmer dims by its primaries.
@@ -328,16 +330,31 @@ fn black_slot(profile: Profile) -> Filter? {
   none
 }
 
-// The lamp is dark by now if it has one beam, but each of several dimmers may have its own.
-fn take_dimmers_out(edit draft: Draft) {
+// The lamp is dark by now if it has one beam and perfect flags. But each of several dimmers may
+// have a beam of its own, and flags leak.
+fn take_dimmers_out(edit draft: Draft, wanted: Look) {
   claim stays_steady(old draft, draft)
   claim keeps_angles(old draft, draft)
   claim if (old draft).look.is_dark() { draft.look.is_dark() }
   claim has_each_dimmer_out(draft.profile, draft.look)
+  claim is_backed_by_dimmer(draft.profile, wanted, draft.look)
 
   controls = draft.profile.controls
-  if controls.count(control => control.offers(:brightness)) <= 1 { return }
+  has_several = controls.count(control => control.offers(:brightness)) > 1
+  is_by_color = wanted.is_dark_by_color()
   for index, control in controls {
-    if control.offers(:brightness) { draft.stop_light(index) }
+    if not control.offers(:brightness) { continue }
+    if has_several or (is_by_color and fades_to_zero(control)) { draft.stop_light(index) }
   }
+}
+
+// A switch doesn't, even one that's written as two values from 0% to 100%.
+fn fades_to_zero(control: Control) -> Bool {
+  claim if control.dims_to_zero() and has_level_between(control) { result }
+
+  control.ranges.any(range => range.dims_to_zero()) and control.ranges.any(range => {
+    is_off_and_full =
+      range.last - range.first == 1 and range.dims_to_zero() and max(range.start, range.end) == 100
+    is_dimming(range) and not is_off_and_full
+  })
 }

@@ -134,6 +134,13 @@ pub fn Look.is_dark(self) -> Bool {
   @blocks(:red) and @blocks(:green) and @blocks(:blue)
 }
 
+// Whether its colors would make it dark, whatever its dimmer and its shutter did.
+pub fn Look.is_dark_by_color(self) -> Bool {
+  Primary.all.all(primary => @readings.any(reading => {
+    reading.meaning is :primary(_) | :color(_) and reading.blocks(primary)
+  }))
+}
+
 // Whether this control is closed, or at 0%.
 pub spec fn Look.is_stopped_by(self, control: Int) -> Bool {
   @readings.get(control) is some(own)

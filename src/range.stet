@@ -46,6 +46,8 @@ pub fn Range.reaches(self, amount: Amount) -> Bool {
   @start <= amount <= @end or @end <= amount <= @start
 }
 
+pub fn Range.dims_to_zero(self) -> Bool { @meaning is :brightness and min(@start, @end) == 0 }
+
 pub fn Range.amount_at(self, value: u16) -> Amount {
   require @has(value)
   claim @reaches(result)
