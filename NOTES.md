@@ -1,28 +1,9 @@
 # Notes
 
 ## Open questions about the spec
-- **Which file formats?** The spec names none, so the program has its own XML profile and a CSV cue
-  sheet. Profiles in a maker's or a desk's format have to be rewritten.
-- **May a strobe be carried over at all?** We say yes, but only as a match and never as an
-  approximation. Otherwise the substitute burns steadily, and the checklist says so.
-- **May a reset be carried over?** We say no. One model's reset isn't another's, so it's listed on
-  the checklist for the operator to do by hand.
-- **Is a pan of 200° within the reach of a lamp that can turn to -160°?** We say no. The lamp would
-  swing the other way round to get there, so it stops at its limit and the cue is reported.
-- **Do the rules cover fades?** We say they cover the cues. A desk that fades a shutter channel from
-  one cue to the next may pass through a strobe range, so set such channels to snap.
-- **Do any of the lamps have white or amber emitters?** We assume not. A profile describes color by
-  red, green and blue alone, so a lamp that's lit only by another emitter counts as dark, and
-  comes out dark with no note.
-- **What if two controls set the same axis or effect?** We count it as reproduced if either one
-  matches, and the checklist names the nearer. A lamp that adds the two together needs a name for
-  each in its profile. Otherwise a second frost that can't be taken out isn't listed.
-- **Should a cue be listed if its axis is idle?** We say no. The substitute's axis rests in that cue,
-  and the checklist only names an axis that the original doesn't have at all.
-- **Is it worth searching every combination of settings?** We say no. Color is chosen before effects,
-  so it can lose its wheel to a gobo though another wheel has that color. The loss is listed.
-- **Should a dark lamp's missed angle be listed, if it's in reach?** We say no, since nobody sees
-  it, and the next lit cue sets the angle again and is checked itself.
+- **Should one of several dimmers go to its lowest in a dark cue, if it can't stop the light?** We
+  say no, so it usually rests at full. That's harmless behind another dimmer in one beam, but not
+  if it has a cell of its own. The checklist's warning on several dimmers is the only sign.
 
 ## Rules that must always hold
 1. Every channel of a new cue is a whole number from 0 to 255, and a value that's spread over two
@@ -39,20 +20,29 @@
 9. In a dark cue, a substitute with several dimmers has none passing light that could stop it.
 
 ## Other rules
+- The files are in the formats that README.md gives. A maker's or a desk's profile has to be
+  rewritten.
 - One row that can't be translated refuses the whole show, and nothing is written.
+- A strobe is carried over only as a match. Otherwise the substitute burns steadily, and that's
+  listed. A reset is never carried over, and is listed for the operator to do by hand.
+- A pan doesn't wrap round. So 200° is out of the reach of a lamp that turns from -180° to 180°,
+  which stops at its limit.
+- If two controls set the same axis or effect, it's reproduced if either matches, and the checklist
+  names the nearer. A lamp that adds the two together needs a name for each in its profile.
+- A cue whose axis is idle isn't listed, and the substitute's axis rests in it.
 - A difference goes on the checklist if it's over 0.5° of angle, 1 point of brightness, 5% of an
   effect's amount, or 0.05 between colors at full, with each primary from 0 to 1. A lit lamp that
   becomes dark is always listed.
 - A dark lamp still gets its angles, color and effects, ready for the next cue, but no strobe. Only
-  its resets and its angles that are out of reach are listed.
+  its resets and its angles that are out of reach are listed, and not a missed angle that's in reach.
 - An axis that the substitute lacks is out of reach in every cue. One that only the substitute has
   rests in the middle of its travel, or on an open or idle range if it has one, and is listed once.
 - The shutter closes where the original's does, or where the dimmer can't make the lamp dark.
   Failing those, the primaries go to 0, and last a black slot goes in. Two colored filters are never
   crossed to make a blackout.
 - In a dark cue, each of several controls for brightness, even a switch, goes to 0%, or closes if it
-  has no 0%. One that's already closed stays so. One that can do neither is set as in a lit cue,
-  where one dimmer takes the level and the others rest at full.
+  has no 0%. One that's already closed stays so. In a lit cue, one of them takes the level and the
+  others rest at full.
 - Where the original's colors stop all its light, the substitute's dimmer also goes to 0%, if its
   control has 0% and a level between off and full. Its colors and shutter are set as in any other
   dark cue, so a dimmer's control that closes with the original's shutter stays closed.
@@ -65,6 +55,8 @@
 - Where things share a control, darkness wins, then brightness, angles, effects and color. A strobe
   is left out if each control that has it is dimming, coloring or shaping the beam. An effect that's
   on several controls takes a free one, if that matches.
+- Not every combination of settings is searched. Color is chosen before effects, so it can lose its
+  wheel to a gobo though another wheel has that color. The loss is listed.
 - A run that fails while it's writing may leave the folder with no cues.csv, or with neither file.
 - A link named cues.csv or checklist.txt in the folder is replaced by the new file. If it leads out
   of the folder or to an input, the run is refused.

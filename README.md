@@ -63,10 +63,16 @@ that has a `brightness` range counts as dimmed to 0 while it's on a `reset` or a
 that has both counts as both. A reset on any other control leaves the light as it is.
 
 ## Limits
-- **Cells.** A profile describes one beam. For a lamp with several cells or heads, describe just one,
-  and give each a row of its own in the cues. A profile that has the same primary on more than one
-  control is refused. One that has brightness or an axis on several is accepted, since it may be one
-  beam behind two dimmers, and the checklist warns of it.
+- **Cells.** A profile describes one beam. For a lamp with several cells or heads, describe just
+  one, and give each a row of its own in the cues. A profile that has the same primary on more than
+  one control is refused. One that has brightness or an axis on several is accepted, since it may be
+  one beam behind two dimmers, and the checklist warns of it.
+- **Fades.** The rules cover the cues, and not the fades between them. A desk that fades a shutter's
+  channel from one cue to the next may pass through a strobe or a reset, so set such channels to
+  snap.
+- **White emitters.** A profile describes color by red, green and blue alone, and has no white or
+  amber emitter. A lamp that's lit only by one of those counts as dark, and comes out dark with no
+  note.
 
 ## What's proved
 **Each row.** For any two profiles and any channel values, about the bytes that they're translated
@@ -118,9 +124,12 @@ model. Their lamps have up to three axes, uneven ranges with gaps, and channels 
 - That the command hands each input file's contents to its reader.
 - The wording of each note, and that the checklist has no other items.
 - How bright a lit lamp is, its color, and the notes on those, apart from a lamp that goes out.
+- How a lamp goes dark, beyond the rules above: that the dimmer is at 0 where the original's counts
+  as 0, when the shutter closes, and that a lone switch stays on behind closed flags.
 - That nothing is lost needlessly, since the proofs would allow a note in its place. The test is
   that a lamp stands in for itself with no notes. It has up to two controls for effects, and its
   colors, effects and angles don't share a control. On other lamps, a match can be missed and noted.
-- The warning on several cells, and where an unused axis rests.
+- The message that refuses two cells, the warning on several dimmers or heads, and where an unused
+  axis rests.
 - That an input is recognized through a link, that no link is written through, and that cues.csv is
   never beside another run's checklist, even after a crash or with two runs at once.

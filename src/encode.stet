@@ -348,7 +348,7 @@ fn take_dimmers_out(edit draft: Draft, wanted: Look) {
   }
 }
 
-// A switch doesn't, even one that's written as two values from 0% to 100%.
+// An on/off switch doesn't, even one that's written as two values from 0% to 100%.
 fn fades_to_zero(control: Control) -> Bool {
   claim if control.dims_to_zero() and has_level_between(control) { result }
 
