@@ -34,7 +34,7 @@
   effect's amount, or 0.05 between colors at full, with each primary from 0 to 1. A lit lamp that
   becomes dark is always listed.
 - A dark lamp still gets its angles, color and effects, ready for the next cue, but no strobe. Only
-  its resets and its angles that are out of reach are listed, and not a missed angle that's in reach.
+  its resets and its angles that are out of reach are listed, and not a missed one that's in reach.
 - An axis that the substitute lacks is out of reach in every cue. One that only the substitute has
   rests in the middle of its travel, or on an open or idle range if it has one, and is listed once.
 - The shutter closes where the original's does, or where the dimmer can't make the lamp dark.

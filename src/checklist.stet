@@ -133,6 +133,7 @@ proof fn line_is_added(text: [u8], line: [u8]) {
   claim (text + line + ['\n']).parts('\n')
     == text.parts('\n')[..text.parts('\n').size - 1] + [line, []]
 
+  // The text's last newline separates its finished lines from the empty one that's being filled.
   if not text.is_empty() { parts_join(text[..text.size - 1], '\n', []) }
 }
 
