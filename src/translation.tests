@@ -75,8 +75,16 @@ test "a lamp stands in for itself with no notes" (spot: Spot) {
   described = Spot { ..spot, gobo: spot.gobo % 80, service: 0 }
   translation = translate(touring_spot(), touring_spot(), described.frame())
   expect translation.notes == []
-  expect translation.frame[..5] == described.frame()[..5]
+  expect translation.frame[..4] == described.frame()[..4]
+  is_flagged_out = spot.cyan == 255 and spot.magenta == 255 and spot.yellow == 255
+  expect translation.frame[4] == if is_flagged_out { 0 } else { spot.dimmer }
   expect translation.frame[6..9] == described.frame()[6..9]
+}
+
+test "even on the same lamp, closed flags take the dimmer down" {
+  spot = Spot { dimmer: 1, shutter: 0, cyan: 255, magenta: 255, yellow: 255 }
+  translation = translate(touring_spot(), touring_spot(), spot.frame())
+  expect translation.frame[4..9] == [0, 0, 255, 255, 255] and translation.notes == []
 }
 
 test "a level is reported only once it's more than 1 point away" {
