@@ -1,9 +1,9 @@
 # Notes
 
 ## Open questions about the spec
-- **Should one of several dimmers go to its lowest in a dark cue, if it can't stop the light?** We
-  say no, so it usually rests at full. That's harmless behind another dimmer in one beam, but not
-  if it has a cell of its own. The checklist's warning on several dimmers is the only sign.
+- **Is a flipped passage listed if it has no lit row?** We say no, since nobody sees its pattern.
+- **What's a row's miss if the original has pan or tilt on several controls?** We correct and turn
+  each of those angles, and add up all their misses.
 
 ## Rules that must always hold
 1. Every channel of a new cue is a whole number from 0 to 255, and a value that's spread over two
@@ -11,13 +11,16 @@
 2. A lamp that's dark in a cue is dark in the new cue, also while its dimmer or shutter is on a
    reset.
 3. The substitute never resets, and only strobes where the show strobes, at the show's rate.
-4. Every angle that the substitute can't reach is on the checklist, with its cue.
+4. Every angle that the substitute can't reach, once it's corrected and turned, is on the checklist,
+   with its cue.
 5. Every effect that the audience would miss is on the checklist, with its cue.
 6. My input files are never overwritten, and new cues never sit beside another run's checklist.
 7. The new cues have one row for each old one, in order, under the same cue and lamp.
-8. A lit lamp stays lit and points within 0.5° of where it did, or the checklist says so under its
-   cue and lamp.
+8. A lit lamp stays lit and points within 0.5° of its corrected spot, or the checklist says so under
+   its cue and lamp. Without `--hang`, that's where it pointed before.
 9. In a dark cue, a substitute with several dimmers has none passing light that could stop it.
+10. A lamp's half turns change only between two cues that are both dark.
+11. No allowed number of half turns gives a passage a smaller worst miss among its lit rows.
 
 ## Other rules
 - The files are in the formats that README.md gives. A maker's or a desk's profile has to be
@@ -25,8 +28,15 @@
 - One row that can't be translated refuses the whole show, and nothing is written.
 - A strobe is carried over only as a match. Otherwise the substitute burns steadily, and that's
   listed. A reset is never carried over, and is listed for the operator to do by hand.
-- A pan doesn't wrap round. So 200° is out of the reach of a lamp that turns from -180° to 180°,
-  which stops at its limit.
+- A pan wraps round only if the hang file gives its lamp `turn` or `flip`. Otherwise 200° is out of
+  the reach of a lamp that turns from -180° to 180°, which stops at its limit.
+- An angle in a gap between two of the substitute's ranges misses by its distance from the nearer.
+  One that's between two steps of a range doesn't miss.
+- Passages go by a lamp's rows, and not by the cues' names. So a cue that has no row for the lamp
+  doesn't cut a passage, and two rows in one cue are neighbors like any others.
+- A hang file is refused with 1 if it isn't UTF-8, if a heading is blank, or if a row has more or
+  fewer cells than there are headings. Empty lines are skipped. The values of a lamp outside the
+  show have to be valid too.
 - If two controls set the same axis or effect, it's reproduced if either matches, and the checklist
   names the nearer. A lamp that adds the two together needs a name for each in its profile.
 - A cue whose axis is idle isn't listed, and the substitute's axis rests in it.
@@ -41,8 +51,9 @@
   Failing those, the primaries go to 0, and last a black slot goes in. Two colored filters are never
   crossed to make a blackout.
 - In a dark cue, each of several controls for brightness, even a switch, goes to 0%, or closes if it
-  has no 0%. One that's already closed stays so. In a lit cue, one of them takes the level and the
-  others rest at full.
+  has no 0%. One that's already closed stays so. One that can't stop the light doesn't go to its
+  lowest, so it usually rests at full. In a lit cue, one of them takes the level and the others rest
+  at full.
 - Where the original's colors stop all its light, the substitute's dimmer also goes to 0%, if its
   control has 0% and a level between off and full. Its colors and shutter are set as in any other
   dark cue, so a dimmer's control that closes with the original's shutter stays closed.
