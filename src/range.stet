@@ -4,7 +4,8 @@
 pub type Number = Decimal(6)
 
 // Degrees, percent, hertz or an effect's own unit. The bounds keep the arithmetic inside an Int.
-pub type Amount = Number where -1_000_000 <= it <= 1_000_000
+// A profile's amounts end at a million, and an offset and four half turns can add 1,080 to that.
+pub type Amount = Number where -1_001_080 <= it <= 1_001_080
 
 pub type Primary = red | green | blue
 

@@ -3,16 +3,28 @@ import ./encode {
   encode, has_blackout, has_each_dimmer_out, has_only_asked_hazards, is_aimed, is_backed_by_dimmer,
 }
 import ./look { Look, asks_for, decode, shows }
+import ./mount { Pose, is_posed }
 import ./notes { Note, compare, is_accounted_for, is_beam_accounted_for, is_warranted }
 import ./profile { Profile }
 
 pub data Translation { wanted: Look, frame: List<u8>, shown: Look, notes: List<Note> }
 
-pub fn translate(original: Profile, substitute: Profile, frame: [u8]) -> Translation {
+pub fn translate(
+  original: Profile,
+  substitute: Profile,
+  frame: [u8],
+  pose: Pose = Pose {},
+) -> Translation {
   require frame.size == original.channel_count
 
   // The two looks are what the old and the new bytes really do, so the rules are about those bytes.
-  claim if succeeds { asks_for(original, frame, result.wanted) }
+  claim if succeeds {
+    decode(original, frame) returns asked
+      and asks_for(original, frame, asked)
+      and is_posed(asked, pose, result.wanted)
+      and result.wanted.is_dark() == asked.is_dark()
+  }
+
   claim if succeeds { shows(substitute, result.frame, result.shown) }
   claim if succeeds and result.wanted.is_dark() { result.shown.is_dark() }
   claim if succeeds and resets_dimmer_or_shutter(original, frame) { result.shown.is_dark() }
@@ -36,7 +48,7 @@ pub fn translate(original: Profile, substitute: Profile, frame: [u8]) -> Transla
 
   claim if has_blackout(substitute) { fails == not is_described(original, frame) }
 
-  wanted = decode(original, frame)
+  wanted = pose.apply(decode(original, frame))
   encoded = encode(substitute, wanted)
   notes = compare(substitute, wanted, encoded.look)
   Translation { wanted, frame: encoded.frame, shown: encoded.look, notes }

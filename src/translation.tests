@@ -1,5 +1,6 @@
 import ./lamps { Spot, house_par, house_spot, lamp, touring_spot }
 import ./look { Reading }
+import ./mount { Correction, Mount }
 import ./range { Amount }
 
 fn notes_on(substitute: Profile, spot: Spot) -> List<Note> {
@@ -19,6 +20,16 @@ test "an angle is reported as soon as it's out of reach, even in the dark" {
   expect notes_on(house_spot(), Spot { pan: 54612, dimmer }) == []
   expect notes_on(house_spot(), Spot { pan: 54613, dimmer })
     == [:out_of_reach(angle("pan", 180.004119))]
+}
+
+test "reach goes by the corrected and turned angle, even in the dark" {
+  frame = Spot { pan: 0xcccc, dimmer: u8(each(0, 255)) }.frame()  // 162°
+  mount = Mount { pan: Correction { offset: 54 } }
+  expect translate(touring_spot(), house_spot(), frame, Pose { mount }).notes
+    == [:out_of_reach(angle("pan", 216))]
+
+  turned = translate(touring_spot(), house_spot(), frame, Pose { mount, half_turns: -2 })
+  expect turned.notes == [] and turned.shown.readings[2].passes_for(angle("pan", -144))
 }
 
 test "a lamp that doesn't move reaches no angle" {
