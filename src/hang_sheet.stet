@@ -8,6 +8,10 @@ import ./range { Number }
 pub data Hang { mounts: Map<Text, Mount> }
 pub data InvalidHang { reason: Text }
 
+pub fn Hang.mount_of(self, lamp: Str) -> Mount {
+  @mounts.get(lamp) else fail InvalidHang { reason: "lamp {lamp} is in the show, but has no row" }
+}
+
 table Column  | heading: Str {
   lamp        | "lamp"
   pan_offset  | "pan offset"

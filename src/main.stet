@@ -1,9 +1,11 @@
-// relight ORIGINAL SUBSTITUTE CUES OUT
+// relight ORIGINAL SUBSTITUTE CUES OUT [--hang FILE]
 //
-// Reads two profiles and a cue sheet, and writes OUT/cues.csv and OUT/checklist.txt.
+// Reads two profiles, a cue sheet and any hang file, and writes OUT/cues.csv and OUT/checklist.txt.
 import cli
 import io
 import system
+import ./cue_sheet { InvalidSheet }
+import ./hang_sheet { Hang, InvalidHang }
 import ./profile { Profile }
 import ./profile_xml
 import ./show { translate_show }
@@ -14,10 +16,15 @@ data Options {
   substitute: cli.File,  // the XML profile of the lamp that replaces it
   cues: cli.File,        // the show's cues, as CSV
   out: cli.File,         // the folder for cues.csv and checklist.txt
+  hang: cli.File?,       // how each lamp is hung, as CSV
 }
 
 Options is cli.Cli {
-  original as "ORIGINAL", substitute as "SUBSTITUTE", cues as "CUES", out as "OUT"
+  original as "ORIGINAL",
+  substitute as "SUBSTITUTE",
+  cues as "CUES",
+  out as "OUT",
+  hang as "--hang FILE"
 }
 
 // Nothing is written or removed in any other way.
@@ -34,6 +41,18 @@ fn read_file(file: cli.File) -> List<u8> {
 fn read_profile(file: cli.File) -> Profile {
   document = read_file(file)
   profile_xml.read(document) catch e { fail Failure.invalid_input("{file}: {e.reason}") }
+}
+
+fn read_text(file: cli.File) -> Text {
+  read_file(file).into_text() else fail Failure.invalid_input("{file}: it isn't UTF-8")
+}
+
+fn read_hang(option: cli.File?) -> Hang? {
+  claim if succeeds { (result is none) == (option is none) }
+
+  file = try option
+  text = read_text(file)
+  hang_sheet.read(text) catch e { fail Failure.invalid_input("{file}: {e.reason}") }
 }
 
 fn cues_path(out: Path) -> Path { "{out}/cues.csv" }
@@ -88,13 +107,15 @@ fn run(options: Options) {
     refuse_to_overwrite(options.original, folder) returned _
       and refuse_to_overwrite(options.substitute, folder) returned _
       and refuse_to_overwrite(options.cues, folder) returned _
+      and if options.hang is some(file) { refuse_to_overwrite(file, folder) returned _ }
   }
 
   // What's saved is one translation's cues and checklist, from the first profile to the second.
   claim before save(_, new_cues, checklist) {
-    any translate_show(from, to, _) returned translated {
+    any translate_show(from, to, _, hung) returned translated {
       read_profile(options.original) returned from
         and read_profile(options.substitute) returned to
+        and read_hang(options.hang) returned hung
         and new_cues == translated.cues.text()
         and checklist == translated.checklist.text(from, to)
     }
@@ -102,16 +123,23 @@ fn run(options: Options) {
 
   original = read_profile(options.original)
   substitute = read_profile(options.substitute)
-  bytes = read_file(options.cues)
-  cues = bytes.utf8() else fail Failure.invalid_input("{options.cues}: it isn't UTF-8")
-  show = translate_show(original, substitute, cues) catch e {
-    fail Failure.invalid_input("{options.cues}: {e.reason}")
+  cues = read_text(options.cues)
+  hang = read_hang(options.hang)
+  show = translate_show(original, substitute, cues, hang) catch failure {
+    match failure {
+      InvalidSheet(e) => fail Failure.invalid_input("{options.cues}: {e.reason}")
+      InvalidHang(e) => {
+        file = options.hang else panic("only a hang file can lack a lamp")
+        fail Failure.invalid_input("{file}: {e.reason}")
+      }
+    }
   }
 
   out = options.out.path()
   refuse_to_overwrite(options.original, out)
   refuse_to_overwrite(options.substitute, out)
   refuse_to_overwrite(options.cues, out)
+  if options.hang is some(file) { refuse_to_overwrite(file, out) }
   save(out, show.cues.text(), show.checklist.text(original, substitute)) catch e {
     fail Failure.write_failed(e.unquoted())
   }

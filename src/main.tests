@@ -92,6 +92,84 @@ test "a bar with two cells is refused, as the original or the substitute" with s
   })
 }
 
+fn mover(pan: Int, tilt: Int) -> Text {
+  """
+    <fixture name="Mover {pan}" channels="3">
+      <control name="pan" channel="1">
+        <angle axis="pan" from="0" to="{pan}" start="-{pan}" end="{pan}"/>
+      </control>
+      <control name="tilt" channel="2">
+        <angle axis="tilt" from="0" to="{tilt * 2}" start="-{tilt}" end="{tilt}"/>
+      </control>
+      <control name="level" channel="3"><brightness from="0" to="255" start="0" end="100"/></control>
+    </fixture>
+    """
+}
+
+const headings = "cue,lamp,1,2,3\n"
+
+// The pan moves 2° a step and the tilt 1°. The original's are both 0° at 125, and the substitute's
+// at 90 and 110.
+fn run_hung(rows: Str, hang: [u8], hang_path: Str = "hang.csv") -> CommandResult {
+  write_file("tour.xml", mover(250, 125))
+  write_file("house.xml", mover(180, 110))
+  write_file("cues.csv", headings + rows)
+  write_file(hang_path, hang)
+  run_command("tour.xml house.xml cues.csv out --hang {hang_path}")
+}
+
+fn check_hung(rows: Str, listed: Str) {
+  expect scenarios.read_file("out/cues.csv") == headings + rows
+  expect scenarios.read_file("out/checklist.txt")
+    == "Rehearsal checklist: Mover 180 in place of Mover 250\n\n{listed}\n"
+}
+
+test "each lamp is corrected by its own row, lit or dark" with scenarios {
+  with_tool(() => {
+    hang = """
+      lamp,pan offset,tilt offset,pan invert,tilt invert,reach
+      A,90,-5,yes,no,stop
+      C,,,,,
+      Spare,10,,,,flip
+      """
+    expect run_hung("1,A,140,165,255\n1,C,135,185,255\n2,A,75,166,0\n", hang)
+      == CommandResult { stdout: "Translated 3 rows, with 1 cue to check in rehearsal.\n" }
+    check_hung(
+      "1,A,120,145,255\n1,C,100,170,255\n2,A,180,146,0\n",
+      "Cue 2\n  [ ] A: pan 190° is OUT OF REACH, and becomes pan 180°",
+    )
+  })
+}
+
+test "a bad hang file is named, and nothing is written" with scenarios {
+  with_tool(() => {
+    rows = "1,Left,125,125,255\n1,Right,125,125,255\n"
+    for name in ["Rihgt", "right"] {
+      expect run_hung(rows, "lamp,pan offset\nLeft,90\n{name},90\n")
+        == refusal(1, "hang.csv: lamp Right is in the show, but has no row")
+    }
+
+    expect run_hung(rows, "lamp,pan ofset\nLeft,90\nRight,90\n")
+      == refusal(1, `hang.csv: there's an unknown column, "pan ofset"`)
+    expect run_hung(rows, [0xe9]) == refusal(1, "hang.csv: it isn't UTF-8")
+    expect run_hung("1,Left,0,0,256\n", "lamp\nLeft")
+      == refusal(1, "cues.csv: line 2: channel 3 has to be a whole number from 0 to 255")
+    expect run_command("dimmer.xml switch.xml show/cues.csv out --hang x.csv")
+      == refusal(2, "x.csv: no such file or folder")
+    expect scenarios.read_file("out/cues.csv") is none
+    expect scenarios.read_file("out/checklist.txt") is none
+  })
+}
+
+test "the hang file is never overwritten" with scenarios {
+  path = each("out/cues.csv", "out/checklist.txt")
+  with_tool(() => {
+    expect run_hung("1,A,125,125,255\n", "lamp\nA", path)
+      == refusal(2, "{path} would be overwritten, so choose another folder")
+    expect scenarios.read_file(path) == "lamp\nA"
+  })
+}
+
 test "an input is never overwritten" with scenarios {
   with_tool(() => {
     expect run_command("dimmer.xml switch.xml show/cues.csv show")

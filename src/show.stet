@@ -2,31 +2,54 @@
 import ./checklist { Checklist, items_for }
 import ./cue_sheet { InvalidSheet, Row, Sheet }
 import ./encode { CannotGoDark }
+import ./hang_sheet { Hang }
 import ./look { UnknownValue }
+import ./mount { Pose }
 import ./profile { Profile }
 import ./translation { translate }
 
 pub data Show { cues: Sheet, checklist: Checklist }
 
-pub fn translate_show(original: Profile, substitute: Profile, cues: Str) -> Show {
+pub fn translate_show(
+  original: Profile,
+  substitute: Profile,
+  cues: Str,
+  hang: Hang? = none,
+) -> Show {
   claim if succeeds { result.cues.is_even() }
   claim if succeeds {
     cue_sheet.read(cues, original.channel_count) returns sheet
-      and is_translation(original, substitute, sheet, result)
+      and pose_rows(sheet, hang) returns poses
+      and is_translation(original, substitute, sheet, poses, result)
   }
 
-  translate_sheet(original, substitute, cue_sheet.read(cues, original.channel_count))
+  sheet = cue_sheet.read(cues, original.channel_count)
+  translate_sheet(original, substitute, sheet, pose_rows(sheet, hang))
+}
+
+fn pose_rows(sheet: Sheet, hang: Hang?) -> List<Pose> {
+  claim if succeeds { result.size == sheet.rows.size }
+
+  hung = hang else return List.filled(sheet.rows.size, Pose {})
+  sheet.rows.map(row => Pose { mount: hung.mount_of(row.lamp) })
 }
 
 // There's one new row for each old one, in order, and only its channels have changed. Each of a
 // row's notes is on the checklist, under that row's cue and lamp.
-spec fn is_translation(original: Profile, substitute: Profile, sheet: Sheet, show: Show) -> Bool {
+spec fn is_translation(
+  original: Profile,
+  substitute: Profile,
+  sheet: Sheet,
+  poses: [Pose],
+  show: Show,
+) -> Bool {
   show.cues.label_headings == sheet.label_headings
     and show.cues.channel_count == substitute.channel_count
     and show.cues.rows.size == sheet.rows.size
+    and poses.size == sheet.rows.size
     and every i, row in sheet.rows {
       row.frame.size == original.channel_count
-        and translate(original, substitute, row.frame) returns translation
+        and translate(original, substitute, row.frame, poses[i]) returns translation
         and show.cues.rows[i] == Row { ..row, frame: translation.frame }
         and items_for(translation) returns _
         and every item in items_for(translation) { show.checklist.lists(row.cue, row.lamp, item) }
@@ -34,22 +57,25 @@ spec fn is_translation(original: Profile, substitute: Profile, sheet: Sheet, sho
 }
 
 // One row that can't be translated refuses the show, so that no cue goes missing unnoticed.
-fn translate_sheet(original: Profile, substitute: Profile, sheet: Sheet) -> Show {
+fn translate_sheet(original: Profile, substitute: Profile, sheet: Sheet, poses: [Pose]) -> Show {
   proved require sheet.channel_count == original.channel_count and sheet.is_even()
+  proved require poses.size == sheet.rows.size
   claim if succeeds { result.cues.is_even() }
-  claim if succeeds { is_translation(original, substitute, sheet, result) }
+  claim if succeeds { is_translation(original, substitute, sheet, poses, result) }
   claim if fails {
-    any row in sheet.rows { not (translate(original, substitute, row.frame) returns _) }
+    any i, row in sheet.rows {
+      not (translate(original, substitute, row.frame, poses[i]) returns _)
+    }
   }
 
   // Nothing is listed under a cue or a lamp that it doesn't belong to.
   claim if succeeds {
     every cue: Text, lamp: Text, item: Text {
       if result.checklist.lists(cue, lamp, item) {
-        any row in sheet.rows {
+        any i, row in sheet.rows {
           row.cue == cue
             and row.lamp == lamp
-            and translate(original, substitute, row.frame) returns translation
+            and translate(original, substitute, row.frame, poses[i]) returns translation
             and items_for(translation) returns _
             and items_for(translation).has(item)
         }
@@ -58,8 +84,8 @@ fn translate_sheet(original: Profile, substitute: Profile, sheet: Sheet) -> Show
   }
 
   var rows = List<Row>(), checklist = Checklist.new()
-  for row in sheet.rows {
-    translation = translate(original, substitute, row.frame) catch e {
+  for at, row in sheet.rows {
+    translation = translate(original, substitute, row.frame, poses[at]) catch e {
       problem = match e {
         UnknownValue(unknown) =>
           "the original's profile has no range for {unknown.value} on \"{unknown.control}\""
