@@ -5,13 +5,13 @@ import ./profile { Profile }
 import ./range { Amount, Meaning, Range, distance }
 
 // What one row asks of its lamp. The angles are the original's pans and tilts, not yet corrected.
-pub data Target { mount: Mount, is_lit: Bool, angles: List<Reading> }
+pub data Target { lamp: Text, mount: Mount, is_lit: Bool, angles: List<Reading> }
 
 const axes: List<Meaning> = [:angle("pan"), :angle("tilt")]
 
-pub fn Target.of(look: Look, mount: Mount) -> Target {
+pub fn Target.of(lamp: Str, mount: Mount, look: Look) -> Target {
   angles = look.readings.filter(reading => axes.has(reading.meaning))
-  Target { mount, is_lit: not look.is_dark(), angles }
+  Target { lamp, mount, is_lit: not look.is_dark(), angles }
 }
 
 // The first wins a tie: no flip, then the nearest to 0, then the negative one.

@@ -11,6 +11,7 @@ fn head(pan: (Int, Int), tilt: (Int, Int) = (-110, 110)) -> Profile {
 
 fn lit(reach: Reach, pan: Amount, tilt: Amount = 0) -> Target {
   Target {
+    lamp: "A",
     mount: Mount { reach },
     is_lit: true,
     angles: [
