@@ -32,14 +32,20 @@ pub fn Checklist.add(edit self, cue: Str, lamp: Str, items: [Text]) {
   }
 }
 
-// Words each of a translation's notes.
-pub fn items_for(translation: Translation) -> List<Text> {
-  claim result.size == translation.notes.size
+const flip_item = "flipped over, so any pattern is upside down"
+
+// Words each of a translation's notes, and then any flip that its row reveals.
+pub fn items_for(translation: Translation, reveals_flip: Bool = false) -> List<Text> {
+  claim result.size == translation.notes.size + Int(reveals_flip)
   claim every i, note in translation.notes {
     result[i] == describe(note, translation.wanted, translation.shown)
   }
 
-  translation.notes.map(note => describe(note, translation.wanted, translation.shown))
+  claim if reveals_flip { result[translation.notes.size] == flip_item }
+
+  var items = translation.notes.map(note => describe(note, translation.wanted, translation.shown))
+  if reveals_flip { items.push(flip_item) }
+  items
 }
 
 pub fn Checklist.cue_count(self) -> Int { @cues.size }

@@ -129,14 +129,47 @@ test "each lamp is corrected by its own row, lit or dark" with scenarios {
     hang = """
       lamp,pan offset,tilt offset,pan invert,tilt invert,reach
       A,90,-5,yes,no,stop
+      B,,2.0,,yes,turn
       C,,,,,
       Spare,10,,,,flip
       """
-    expect run_hung("1,A,140,165,255\n1,C,135,185,255\n2,A,75,166,0\n", hang)
-      == CommandResult { stdout: "Translated 3 rows, with 1 cue to check in rehearsal.\n" }
+    expect run_hung("1,A,140,165,255\n1,B,233,175,255\n1,C,135,185,255\n2,A,75,166,0\n", hang)
+      == CommandResult { stdout: "Translated 4 rows, with 1 cue to check in rehearsal.\n" }
     check_hung(
-      "1,A,120,145,255\n1,C,100,170,255\n2,A,180,146,0\n",
+      "1,A,120,145,255\n1,B,18,62,255\n1,C,100,170,255\n2,A,180,146,0\n",
       "Cue 2\n  [ ] A: pan 190° is OUT OF REACH, and becomes pan 180°",
+    )
+  })
+}
+
+test "a flipped passage is listed once, under its first lit row" with scenarios {
+  with_tool(() => {
+    first = "1,A,210,165,0\n2,A,210,166,255\n3,A,233,175,255\n4,A,233,176,0\n"
+    second = "5,A,225,155,0\n6,A,225,156,255\n"
+    expect run_hung(first + second, "Reach, Lamp ,tilt offset\n FLIP ,A,5\n")
+      == CommandResult { stdout: "Translated 6 rows, with 1 cue to check in rehearsal.\n" }
+
+    flipped = "1,A,85,65,0\n2,A,85,64,255\n3,A,108,55,255\n4,A,108,54,0\n"
+    turned = "5,A,10,145,0\n6,A,10,146,255\n"
+    check_hung(flipped + turned, "Cue 2\n  [ ] A: flipped over, so any pattern is upside down")
+  })
+}
+
+test "a lamp doesn't swing round in a fade, even to reach a lit cue" with scenarios {
+  with_tool(() => {
+    rows = """
+      1,A,210,165,255
+      1,B,215,135,255
+      2,A,225,170,0
+      2,B,215,136,0
+      3,A,233,175,255
+      3,B,220,137,0
+      """
+    expect run_hung(rows, "lamp,reach\nA,turn\nB,turn\n")
+      == CommandResult { stdout: "Translated 6 rows, with 1 cue to check in rehearsal.\n" }
+    check_hung(
+      "1,A,0,150,255\n1,B,180,120,255\n2,A,10,155,0\n2,B,180,121,0\n3,A,18,160,255\n3,B,5,122,0\n",
+      "Cue 1\n  [ ] A: pan -190° is OUT OF REACH, and becomes pan -180°",
     )
   })
 }
@@ -154,6 +187,10 @@ test "a bad hang file is named, and nothing is written" with scenarios {
     expect run_hung(rows, [0xe9]) == refusal(1, "hang.csv: it isn't UTF-8")
     expect run_hung("1,Left,0,0,256\n", "lamp\nLeft")
       == refusal(1, "cues.csv: line 2: channel 3 has to be a whole number from 0 to 255")
+    expect run_hung("1,Left,251,0,0\n", "lamp\nLeft") == refusal(
+      1,
+      `cues.csv: line 2: cue 1, lamp Left: the original's profile has no range for 251 on "pan"`,
+    )
     expect run_command("dimmer.xml switch.xml show/cues.csv out --hang x.csv")
       == refusal(2, "x.csv: no such file or folder")
     expect scenarios.read_file("out/cues.csv") is none

@@ -2,9 +2,10 @@
 import ./checklist { Checklist, items_for }
 import ./cue_sheet { InvalidSheet, Row, Sheet }
 import ./encode { CannotGoDark }
+import ./half_turns { Target }
 import ./hang_sheet { Hang }
-import ./look { UnknownValue }
-import ./mount { Pose }
+import ./look { UnknownValue, decode }
+import ./passages { Aim, plan }
 import ./profile { Profile }
 import ./translation { translate }
 
@@ -19,19 +20,25 @@ pub fn translate_show(
   claim if succeeds { result.cues.is_even() }
   claim if succeeds {
     cue_sheet.read(cues, original.channel_count) returns sheet
-      and pose_rows(sheet, hang) returns poses
-      and is_translation(original, substitute, sheet, poses, result)
+      and aim_rows(original, substitute, sheet, hang) returns aims
+      and is_translation(original, substitute, sheet, aims, result)
   }
 
   sheet = cue_sheet.read(cues, original.channel_count)
-  translate_sheet(original, substitute, sheet, pose_rows(sheet, hang))
+  translate_sheet(original, substitute, sheet, aim_rows(original, substitute, sheet, hang))
 }
 
-fn pose_rows(sheet: Sheet, hang: Hang?) -> List<Pose> {
+fn aim_rows(original: Profile, substitute: Profile, sheet: Sheet, hang: Hang?) -> List<Aim> {
+  proved require sheet.channel_count == original.channel_count and sheet.is_even()
   claim if succeeds { result.size == sheet.rows.size }
 
-  hung = hang else return List.filled(sheet.rows.size, Pose {})
-  sheet.rows.map(row => Pose { mount: hung.mount_of(row.lamp) })
+  hung = hang else return List.filled(sheet.rows.size, Aim {})
+  plan(substitute, sheet.rows.map(row => target_of(original, row, hung)))
+}
+
+fn target_of(original: Profile, row: Row, hang: Hang) -> Target {
+  look = decode(original, row.frame) catch unknown { fail refusal(row, no_range_for(unknown)) }
+  Target.of(row.lamp, hang.mount_of(row.lamp), look)
 }
 
 // There's one new row for each old one, in order, and only its channels have changed. Each of a
@@ -40,31 +47,33 @@ spec fn is_translation(
   original: Profile,
   substitute: Profile,
   sheet: Sheet,
-  poses: [Pose],
+  aims: [Aim],
   show: Show,
 ) -> Bool {
   show.cues.label_headings == sheet.label_headings
     and show.cues.channel_count == substitute.channel_count
     and show.cues.rows.size == sheet.rows.size
-    and poses.size == sheet.rows.size
+    and aims.size == sheet.rows.size
     and every i, row in sheet.rows {
       row.frame.size == original.channel_count
-        and translate(original, substitute, row.frame, poses[i]) returns translation
+        and translate(original, substitute, row.frame, aims[i].pose) returns translation
         and show.cues.rows[i] == Row { ..row, frame: translation.frame }
-        and items_for(translation) returns _
-        and every item in items_for(translation) { show.checklist.lists(row.cue, row.lamp, item) }
+        and items_for(translation, aims[i].reveals_flip) returns _
+        and every item in items_for(translation, aims[i].reveals_flip) {
+          show.checklist.lists(row.cue, row.lamp, item)
+        }
     }
 }
 
 // One row that can't be translated refuses the show, so that no cue goes missing unnoticed.
-fn translate_sheet(original: Profile, substitute: Profile, sheet: Sheet, poses: [Pose]) -> Show {
+fn translate_sheet(original: Profile, substitute: Profile, sheet: Sheet, aims: [Aim]) -> Show {
   proved require sheet.channel_count == original.channel_count and sheet.is_even()
-  proved require poses.size == sheet.rows.size
+  proved require aims.size == sheet.rows.size
   claim if succeeds { result.cues.is_even() }
-  claim if succeeds { is_translation(original, substitute, sheet, poses, result) }
+  claim if succeeds { is_translation(original, substitute, sheet, aims, result) }
   claim if fails {
     any i, row in sheet.rows {
-      not (translate(original, substitute, row.frame, poses[i]) returns _)
+      not (translate(original, substitute, row.frame, aims[i].pose) returns _)
     }
   }
 
@@ -75,9 +84,9 @@ fn translate_sheet(original: Profile, substitute: Profile, sheet: Sheet, poses: 
         any i, row in sheet.rows {
           row.cue == cue
             and row.lamp == lamp
-            and translate(original, substitute, row.frame, poses[i]) returns translation
-            and items_for(translation) returns _
-            and items_for(translation).has(item)
+            and translate(original, substitute, row.frame, aims[i].pose) returns translation
+            and items_for(translation, aims[i].reveals_flip) returns _
+            and items_for(translation, aims[i].reveals_flip).has(item)
         }
       }
     }
@@ -85,17 +94,16 @@ fn translate_sheet(original: Profile, substitute: Profile, sheet: Sheet, poses: 
 
   var rows = List<Row>(), checklist = Checklist.new()
   for at, row in sheet.rows {
-    translation = translate(original, substitute, row.frame, poses[at]) catch e {
+    translation = translate(original, substitute, row.frame, aims[at].pose) catch e {
       problem = match e {
-        UnknownValue(unknown) =>
-          "the original's profile has no range for {unknown.value} on \"{unknown.control}\""
+        UnknownValue(unknown) => no_range_for(unknown)
         CannotGoDark(_) => "it's dark, and the substitute has no way to go dark"
       }
 
-      fail InvalidSheet { reason: "line {row.line}: cue {row.cue}, lamp {row.lamp}: {problem}" }
+      fail refusal(row, problem)
     }
 
-    checklist.add(row.cue, row.lamp, items_for(translation))
+    checklist.add(row.cue, row.lamp, items_for(translation, aims[at].reveals_flip))
     rows.push(Row { ..row, frame: translation.frame })
   }
 
@@ -106,4 +114,12 @@ fn translate_sheet(original: Profile, substitute: Profile, sheet: Sheet, poses: 
   }
 
   Show { cues: translated, checklist }
+}
+
+fn no_range_for(unknown: UnknownValue) -> Text {
+  "the original's profile has no range for {unknown.value} on \"{unknown.control}\""
+}
+
+fn refusal(row: Row, problem: Str) -> InvalidSheet {
+  InvalidSheet { reason: "line {row.line}: cue {row.cue}, lamp {row.lamp}: {problem}" }
 }
