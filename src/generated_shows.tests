@@ -1,9 +1,11 @@
 // Translates random shows between random lamps, from XML and CSV to the text of the two new files,
-// and judges that text with the model in model_lamps.tests.
+// and judges that text with the models in model_lamps.tests and model_hangs.tests.
 import csv
 import random { Rng }
 import ./cue_sheet
+import ./hang_sheet { Hang }
 import ./lamps
+import ./model_hangs { hang_file, miss_of, moves, passage_around, random_mover, random_rig }
 import ./model_lamps {
   Act, Knob, Lamp, Span, Stage, lamp_of, pick, primaries, random_cells, random_knob, random_lamp,
   random_span,
@@ -13,11 +15,13 @@ import ./show { translate_show }
 
 data Row { cue: Text, lamp: Text, remark: Text, frame: List<u8> }
 
+const lamp_names: List<Text> = ["1", "FOH 1", "Brücke"]
+
 // Each lamp is in each cue once, and a cue's rows needn't be together.
 fn random_rows(edit rng: Rng, lamp: Lamp) -> List<Row> {
   var rows = List<Row>()
   for cue in ["1", "10", "2.5", "Act \"II\", top"] {
-    for name in ["1", "FOH 1", "Brücke"] {
+    for name in lamp_names {
       remark = pick(edit rng, ["", "5", " slow, then \"snap\"", "two\nlines"])
       rows.push(Row { cue, lamp: name, remark, frame: lamp.random_frame(edit rng) })
     }
@@ -48,9 +52,9 @@ fn sheet_of(edit rng: Rng, lamp: Lamp, rows: [Row]) -> Text {
 
 data Files { cues: Text, checklist: Text }
 
-fn relight(from: Lamp, to: Lamp, sheet: Str) -> Files {
+fn relight(from: Lamp, to: Lamp, sheet: Str, hang: Hang? = none) -> Files {
   (original, substitute) = (profile_xml.read(from.xml()), profile_xml.read(to.xml()))
-  translated = translate_show(original, substitute, sheet)
+  translated = translate_show(original, substitute, sheet, hang)
   Files { cues: translated.cues.text(), checklist: translated.checklist.text(original, substitute) }
 }
 
@@ -250,6 +254,63 @@ test "a show keeps its rows and the rules, and its checklist has just what's due
       items.filter(item => item.cue == row.cue and item.lamp == row.lamp).map(item => item.text)
     check_items(listed, due_items(to, before, after))
   }
+}
+
+// The checklist says nothing of a dark lamp's angles that are in reach, so they're checked here,
+// where nothing competes for their controls.
+fn check_angles(substitute: Lamp, before: Stage, after: Stage) {
+  for asked in before.acts {
+    if asked.tag != "angle" or before.acts.count(other => is_alike(other, asked)) > 1 { continue }
+    knobs = substitute.knobs.filter(knob => knob.spans.any(span => moves(span, asked.name)))
+    spans = knobs.flat_map(knob => knob.spans).filter(span => span.tag != "idle")
+    if not spans.all(span => moves(span, asked.name)) { continue }
+    steps = spans.map(span => (span.amount_at(span.first + 1) - span.ends().0).abs())
+    step = steps.max() else continue
+    allowed = max(miss_of(substitute, asked), step / 2.0)
+    expect after.acts.any(
+      own => is_alike(own, asked) and (own.amount - asked.amount).abs() <= allowed
+    )
+  }
+}
+
+test "a hung show is aimed as the model says, and its checklist has just what's due" (seed: u64) {
+  var rng = random.new(seed)
+  (from, to) = (random_mover(edit rng), random_mover(edit rng))
+  rows = random_rows(edit rng, from)
+  rigs = Map.of(lamp_names, name => (copy name, random_rig(edit rng)))
+  files = relight(from, to, sheet_of(edit rng, from, rows), hang_sheet.read(hang_file(rigs)))
+
+  (new_rows, items) = (rows_in(files.cues, to), items_in(files.checklist))
+  expect new_rows.map(row => Row { ..row, frame: [] }) == rows.map(row => Row { ..row, frame: [] })
+  expect items.all(item => rows.any(row => row.cue == item.cue and row.lamp == item.lamp))
+  for name, rig in rigs {
+    stages = rows.filter(row => row.lamp == name).map(row => stage_of(from, row))
+    for at, row in new_rows.filter(new_row => new_row.lamp == name) {
+      (start, end) = passage_around(stages, at)
+      half_turns = rig.half_turns(to, stages[start..end])
+      (before, after) = (rig.aim(stages[at], half_turns), stage_of(to, row))
+      check_safety(before, after)
+      check_angles(to, before, after)
+
+      var due = due_items(to, before, after)
+      first_lit = stages[start..end].find_where(stage => stage.level() > 0.0)
+      if half_turns % 2 != 0 and first_lit == at - start {
+        due.push(Due { prefix: "flipped over" })
+      }
+
+      listed = items.filter(item => item.cue == row.cue and item.lamp == name)
+      check_items(listed.map(item => item.text), due)
+    }
+  }
+}
+
+test "a hang file that only names the lamps changes nothing" (seed: u64) {
+  var rng = random.new(seed)
+  (from, to) = (random_lamp(edit rng), random_mover(edit rng))
+  rows = random_rows(edit rng, from)
+  sheet = sheet_of(edit rng, from, rows)
+  hang = hang_sheet.read("lamp\n" + lamp_names.join("\n"))
+  expect relight(from, to, sheet, hang) == relight(from, to, sheet)
 }
 
 // It has a shutter, and two channels each for its dimmer, its primaries and every axis.

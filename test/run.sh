@@ -39,6 +39,22 @@ cmp expected.csv out/cues.csv
 grep '^Cue ' out/checklist.txt | cmp - expected-cues.txt
 test "$(grep -c 'OUT OF REACH, and becomes pan 327.67°' out/checklist.txt)" = 32768
 
+# Hung a whole turn off, the lamp turns back. Its rows are one long passage, whose worst lit miss
+# is 327.68° with two half turns, and 359.99° with none.
+printf 'lamp,pan offset,reach\na,-360,flip\n' > hang.csv
+"$PROGRAM" --hang hang.csv original.xml substitute.xml cues.csv hung > summary
+cmp expected.csv hung/cues.csv
+cmp out/checklist.txt hung/checklist.txt
+
+# The hang file isn't overwritten, even when it's named through a link.
+cp hang.csv hung/checklist.txt
+ln -s hung/checklist.txt hang-link.csv
+code=0
+"$PROGRAM" original.xml substitute.xml cues.csv hung --hang hang-link.csv 2> error || code=$?
+test "$code" = 2
+grep -q 'would be overwritten' error
+cmp hang.csv hung/checklist.txt
+
 # An input isn't overwritten, even when it's named through a link.
 ln -s out/cues.csv link.csv
 code=0
