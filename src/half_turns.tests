@@ -1,12 +1,14 @@
 import ./lamps { lamp }
 import ./mount { Correction, Reach }
 
-fn travel(axis: Str, start: Int, end: Int) -> Text {
+fn sweep(axis: Str, start: Int, end: Int) -> Text {
   "<angle axis='{axis}' from='0' to='99' start='{start}' end='{end}'/>"
 }
 
-fn head(pan: (Int, Int), tilt: (Int, Int) = (-110, 110)) -> Profile {
-  lamp([travel("pan", pan.0, pan.1), travel("tilt", tilt.0, tilt.1)])
+fn travel_on(controls: [Str]) -> List<Range> { travel_of(lamp(controls)) }
+
+fn head(pan: (Int, Int), tilt: (Int, Int) = (-110, 110)) -> List<Range> {
+  travel_on([sweep("pan", pan.0, pan.1), sweep("tilt", tilt.0, tilt.1)])
 }
 
 fn lit(reach: Reach, pan: Amount, tilt: Amount = 0) -> Target {
@@ -52,8 +54,8 @@ test "a row's miss is its pan's plus its tilt's" {
 }
 
 test "an angle in a gap misses by its distance from the nearer range" {
-  split = lamp([
-    travel("pan", -30, -300) + "<angle axis='pan' from='100' to='199' start='90' end='300'/>",
+  split = travel_on([
+    sweep("pan", -30, -300) + "<angle axis='pan' from='100' to='199' start='90' end='300'/>",
   ])
   expect choose(split, [lit(:turn, 15)]) == 0
   expect choose(split, [lit(:turn, 16)]) == -2
@@ -69,6 +71,6 @@ test "a flip needs both axes, in every row and in the substitute" {
   one = Target { ..dark(:flip, 0), angles: [both.angles[each(0, 1)]] }
   expect choose(head((-90, 90)), [both, both]) == -1
   expect choose(head((-90, 90)), [both, one]) == 0
-  expect choose(lamp([travel("pan", -90, 90)]), [both]) == 0
-  expect choose(lamp([travel("tilt", 0, 90)]), [lit(:flip, 170, -45)]) == 0
+  expect choose(travel_on([sweep("pan", -90, 90)]), [both]) == 0
+  expect choose(travel_on([sweep("tilt", 0, 90)]), [lit(:flip, 170, -45)]) == 0
 }
