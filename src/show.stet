@@ -31,18 +31,46 @@ pub fn translate_show(
 fn aim_rows(original: Profile, substitute: Profile, sheet: Sheet, hang: Hang?) -> List<Aim> {
   proved require sheet.channel_count == original.channel_count and sheet.is_even()
   claim if succeeds { result.size == sheet.rows.size }
+  claim if hang is none {
+    succeeds and every aim in result { aim == Aim {} }
+  }
+
+  claim if hang is some(hung) {
+    if targets_of(original, sheet, hung) returns targets {
+      succeeds and result == plan(substitute, targets)
+    } else {
+      fails
+    }
+  }
 
   hung = hang else return List.filled(sheet.rows.size, Aim {})
-  plan(substitute, sheet.rows.map(row => target_of(original, row, hung)))
+  plan(substitute, targets_of(original, sheet, hung))
 }
 
-fn target_of(original: Profile, row: Row, hang: Hang) -> Target {
-  look = decode(original, row.frame) catch unknown { fail refusal(row, no_range_for(unknown)) }
-  Target.of(row.lamp, hang.mount_of(row.lamp), look)
+fn targets_of(original: Profile, sheet: Sheet, hang: Hang) -> List<Target> {
+  proved require sheet.channel_count == original.channel_count and sheet.is_even()
+  claim if succeeds {
+    result.size == sheet.rows.size and every i, row in sheet.rows {
+      decode(original, row.frame) returns look
+        and hang.mounts.get(row.lamp) is some(mount)
+        and result[i] == Target.of(row.lamp, mount, look)
+    }
+  }
+
+  claim if fails {
+    any row in sheet.rows {
+      not hang.mounts.has(row.lamp) or not (decode(original, row.frame) returns _)
+    }
+  }
+
+  sheet.rows.map(row => {
+    look = decode(original, row.frame) catch unknown { fail refusal(row, no_range_for(unknown)) }
+    Target.of(row.lamp, hang.mount_of(row.lamp), look)
+  })
 }
 
 // There's one new row for each old one, in order, and only its channels have changed. Each of a
-// row's notes is on the checklist, under that row's cue and lamp.
+// row's notes is on the checklist, under that row's cue and lamp, and so is a flip that it reveals.
 spec fn is_translation(
   original: Profile,
   substitute: Profile,
@@ -93,7 +121,18 @@ fn translate_sheet(original: Profile, substitute: Profile, sheet: Sheet, aims: [
   }
 
   var rows = List<Row>(), checklist = Checklist.new()
+  spec var listed = List<List<Text>>()
   for at, row in sheet.rows {
+    invariant listed.size == at and every i, items in listed {
+      translate(original, substitute, sheet.rows[i].frame, aims[i].pose) returns done
+        and items_for(done, aims[i].reveals_flip) returns _
+        and items == items_for(done, aims[i].reveals_flip)
+    }
+
+    invariant every i, items in listed {
+      every item in items { checklist.lists(sheet.rows[i].cue, sheet.rows[i].lamp, item) }
+    }
+
     translation = translate(original, substitute, row.frame, aims[at].pose) catch e {
       problem = match e {
         UnknownValue(unknown) => no_range_for(unknown)
@@ -103,7 +142,9 @@ fn translate_sheet(original: Profile, substitute: Profile, sheet: Sheet, aims: [
       fail refusal(row, problem)
     }
 
-    checklist.add(row.cue, row.lamp, items_for(translation, aims[at].reveals_flip))
+    items = items_for(translation, aims[at].reveals_flip)
+    checklist.add(row.cue, row.lamp, items)
+    spec listed += [items]
     rows.push(Row { ..row, frame: translation.frame })
   }
 
