@@ -18,7 +18,8 @@ cues.csv, and checklist.txt, which has items like these:
       [ ] Left, Right: color #5fc3ff becomes #80b0ff (steel blue)
 
 It exits with 0 when both are written, whatever is on the checklist. It exits with 1 for a mistake
-in a profile or a cue, 2 for a wrong command line or a file it can't read, and 3 if it can't write.
+in a profile, a cue or the hang file, 2 for a wrong command line or a file it can't read, and 3 if
+it can't write.
 
 ## Cues
 A UTF-8 CSV file, with a row for each lamp in each cue. It has the columns `cue` and `lamp`, and one
@@ -62,14 +63,52 @@ In the original, a control that has a `closed` range counts as closed while it's
 that has a `brightness` range counts as dimmed to 0 while it's on a `reset` or a `closed` range. One
 that has both counts as both. A reset on any other control leaves the light as it is.
 
+## How the lamps hang
+If they don't hang as the show's did, add `--hang FILE`, a UTF-8 CSV with a row for each lamp:
+
+    lamp,pan offset,tilt offset,pan invert,tilt invert,reach
+    Left,90,-2.5,yes,no,flip
+    Right,,,,,turn
+
+| Column | Value | If it's blank or missing |
+|-|-|-|
+| `lamp` | Its name in the cues | Refused |
+| `pan offset`, `tilt offset` | Degrees from -360 to 360, with at most six places | 0 |
+| `pan invert`, `tilt invert` | `yes` or `no` | `no` |
+| `reach` | `stop`, `turn` or `flip` | `stop` |
+
+Columns come in any order. Surrounding spaces are ignored, and so is case, except in a lamp's name.
+Every lamp of the show needs a row, and others may have one. A repeated lamp, an unknown or repeated
+column and a bad value are refused.
+
+Each pan and tilt, lit or dark, is negated if it's inverted, and then gains its offset. Other axes,
+and idle ones, are left alone. The lamp may then take *half turns*. Each adds 180° to the pan and
+negates the tilt, which lights the same spot. With `stop` it takes none, with `turn` an even number
+from -4 to 4, and with `flip` any number from -4 to 4. An odd number is a *flip*.
+
+So that the audience never sees a lamp swing round, its rows are taken in the sheet's order, and cut
+between every two neighbors that are both dark in the original. Each piece is a *passage*, whose
+rows all take the same number. It may flip only if each of its rows sets both pan and tilt, and the
+substitute has both. A row's *miss* is the degrees by which its pan is out of reach, plus those for
+its tilt, and an axis that the substitute lacks counts as 0. The number is chosen by these, in order:
+1. The smallest worst miss among the passage's lit rows.
+2. The smallest total miss of all its rows.
+3. No flip.
+4. The number nearest 0, and then the negative one.
+
+The checklist goes by the corrected and turned angles. It doesn't list a correction or a whole turn,
+but it lists a flipped passage once, under its first lit row:
+
+      [ ] Left: flipped over, so any pattern is upside down
+
 ## Limits
 - **Cells.** A profile describes one beam. For a lamp with several cells or heads, describe just
   one, and give each a row of its own in the cues. A profile that has the same primary on more than
   one control is refused. One that has brightness or an axis on several is accepted, since it may be
   one beam behind two dimmers, and the checklist warns of it.
-- **Fades.** The rules cover the cues, and not the fades between them. A desk that fades a shutter's
-  channel from one cue to the next may pass through a strobe or a reset, so set such channels to
-  snap.
+- **Fades.** Apart from half turns, the rules cover the cues, and not the fades between them. A desk
+  that fades a shutter's channel from one cue to the next may pass through a strobe or a reset, so
+  set such channels to snap.
 - **White emitters.** A profile describes color by red, green and blue alone, and has no white or
   amber emitter. A lamp that's lit only by one of those counts as dark, and comes out dark with no
   note.
@@ -77,6 +116,8 @@ that has both counts as both. A reset on any other control leaves the light as i
 ## What's proved
 **Each row.** For any two profiles and any channel values, about the bytes that they're translated
 to:
+- Each pan and tilt is corrected and turned as above, and all else that the row asks for is left
+  alone. The angles below are the corrected and turned ones.
 - Every channel is from 0 to 255, and every control's value, on one channel or two, lies in a range
   of the substitute's profile. Amounts follow the range's straight line, to a millionth.
 - The substitute is never sent a reset. It strobes only where the original is lit and strobing, and
@@ -104,7 +145,13 @@ to:
   channels are that row's translation, as whole numbers under their own headings.
 - Each note is printed under its row's cue, on a line that names its lamp. A name can't start a line
   of its own.
-- Once the CSV has been read, the show is refused only if one of its rows is.
+- Once the CSV files have been read, the show is refused only if one of its rows is, or if one of
+  its lamps has no row in the hang file.
+- Each row gets its own lamp's correction. Without `--hang`, none is corrected or turned.
+- A lamp's half turns change only between two of its rows that are both dark.
+- Each passage takes a number of half turns that's allowed, and no other that's allowed is better by
+  the four priorities. So none gives a smaller worst miss among its lit rows.
+- A flip is listed under the first lit row of each flipped passage, and under no other row.
 
 **The files.**
 - A profile has just the controls and ranges that its XML elements give, with their channels, values
@@ -119,8 +166,10 @@ file's cells. They cover runs that finish, and don't rule out a panic or running
 
 ## What's only tested
 Random shows go from XML and CSV to the text of both new files, which is compared with a plain
-model. Their lamps have up to three axes, uneven ranges with gaps, and channels in any order.
+model. Their lamps have up to three axes, uneven ranges with gaps, and channels in any order. Some
+have a random hang file.
 - Parsing the XML, reading its names and `rgb` colors, and that valid files are accepted.
+- Reading the hang file: its columns, its values, and what's refused.
 - That the command hands each input file's contents to its reader.
 - The wording of each note, and that the checklist has no other items.
 - How bright a lit lamp is, its color, and the notes on those, apart from a lamp that goes out.
