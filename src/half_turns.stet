@@ -35,12 +35,9 @@ pub fn choose(travel: [Range], passage: [Target]) -> HalfTurns {
   claim is_best(travel, passage, result)
 
   allowed = all_half_turns.filter(turns => passage.all(target => target.allows(travel, turns)))
-  prove every turns: HalfTurns { all_half_turns.has(turns) } by { cases turns }
   prove every turns: HalfTurns { allowed.has(turns) == is_allowed(travel, passage, turns) }
   best = allowed.min_by(turns => rank(travel, passage, turns)) else panic("0 is always allowed")
-  prove every other in allowed { is_as_good(travel, passage, best, other) } by {
-    prove rank(travel, passage, best) <= rank(travel, passage, other)
-  }
+  prove every other in allowed { is_as_good(travel, passage, best, other) }
 
   best
 }

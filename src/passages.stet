@@ -93,10 +93,6 @@ fn passage_starts(targets: [Target]) -> List<Int> {
     invariant every lamp, last in latest { 0 <= last < at and targets[last].lamp == lamp }
     invariant every i in 0..at { latest.get(targets[i].lamp) is some(last) and i <= last }
 
-    prove every before in 0..at {
-      are_neighbors(targets, before, at) == (latest.get(target.lamp) == before)
-    }
-
     if latest.get(target.lamp) is some(before) and (targets[before].is_lit or target.is_lit) {
       starts.push(starts[before])
     } else {
