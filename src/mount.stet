@@ -35,6 +35,7 @@ pub data Pose { mount: Mount = Mount {}, half_turns: HalfTurns = 0 }
 pub fn Pose.apply(self, take look: Look) -> Look {
   claim is_posed(look, self, result)
   claim result.is_dark() == look.is_dark()
+  claim self != Pose {} or result == look
 
   var posed = look
   for edit reading in posed.readings { reading.amount = @amount_for(reading) }
