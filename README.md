@@ -90,7 +90,7 @@ So that the audience never sees a lamp swing round, its rows are taken in the sh
 between every two neighbors that are both dark in the original. Each piece is a *passage*, whose
 rows all take the same number. It may flip only if each of its rows sets both pan and tilt, and the
 substitute has both. A row's *miss* is the degrees by which its pan is out of reach, plus those for
-its tilt, and an axis that the substitute lacks counts as 0. The number is chosen by these, in order:
+its tilt, and an axis that the substitute lacks counts as 0. These choose the number, in order:
 1. The smallest worst miss among the passage's lit rows.
 2. The smallest total miss of all its rows.
 3. No flip.

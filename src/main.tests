@@ -101,7 +101,9 @@ fn mover(pan: Int, tilt: Int) -> Text {
       <control name="tilt" channel="2">
         <angle axis="tilt" from="0" to="{tilt * 2}" start="-{tilt}" end="{tilt}"/>
       </control>
-      <control name="level" channel="3"><brightness from="0" to="255" start="0" end="100"/></control>
+      <control name="level" channel="3">
+        <brightness from="0" to="255" start="0" end="100"/>
+      </control>
     </fixture>
     """
 }
