@@ -1,9 +1,11 @@
 # Notes
 
 ## Open questions about the spec
-- **Is a flipped passage listed if it has no lit row?** We say no, since nobody sees its pattern.
-- **What's a row's miss if the original has pan or tilt on several controls?** We correct and turn
-  each of those angles, and add up all their misses.
+- **May `--brief` leave out a repeat that rule 4, 5 or 8 promises under its cue?** Its ticket leaves
+  out every repeat, but doesn't name those rules, and SPEC.md gives rule 4 too. So we keep them. An
+  angle that's out of reach or missed, an effect or a strobe that's missed, and a lit lamp that
+  becomes dark are still listed in every cue. A missed angle counts on any axis, even zoom, since a
+  profile doesn't say which axes point the lamp.
 
 ## Rules that must always hold
 1. Every channel of a new cue is a whole number from 0 to 255, and a value that's spread over two
@@ -21,6 +23,8 @@
 9. In a dark cue, a substitute with several dimmers has none passing light that could stop it.
 10. A lamp's half turns change only between two cues that are both dark.
 11. No allowed number of half turns gives a passage a smaller worst miss among its lit rows.
+12. The new cues are the same with and without `--brief`, and without it no item is left out.
+13. With `--brief`, every item is still listed in the cue where it starts for its lamp.
 
 ## Other rules
 - The files are in the formats that README.md gives. A maker's or a desk's profile has to be
@@ -34,6 +38,9 @@
   One that's between two steps of a range doesn't miss.
 - Passages go by a lamp's rows, and not by the cues' names. So a cue that has no row for the lamp
   doesn't cut a passage, and two rows in one cue are neighbors like any others.
+- A flipped passage with no lit row isn't listed, since nobody sees its pattern.
+- If the original has pan or tilt on several controls, each of those angles is corrected and turned,
+  and a row's miss adds up all their misses.
 - A hang file is refused with 1 if it isn't UTF-8, if a heading is blank, or if a row has more or
   fewer cells than there are headings. Empty lines are skipped. The values of a lamp outside the
   show have to be valid too.
@@ -61,6 +68,8 @@
   filter, and the dimmer makes up for the filter's density as far as it can. Of two shades of one
   color, it gets the show's own, or else the brighter.
 - The checklist gives axes and effects in the form that they're matched in, so Größe is "grösse".
+- A brief checklist has its cues and lines in the full one's order, even if the sheet is sorted by
+  lamp. Of two rows for a lamp in one cue, the first is the second's previous row.
 - An effect that the substitute lacks is left out, and never swapped for another. It's also left out
   if off is nearer than any amount that the substitute has.
 - Where things share a control, darkness wins, then brightness, angles, effects and color. A strobe
