@@ -8,27 +8,30 @@ import ./range { Amount, Meaning, Number, Primary, distance }
 import ./translation { Translation }
 
 // For each cue, its items and the lamps that each applies to, all in the order they were added.
-pub type Checklist { cues: Map<Text, Map<Text, Set<Text>>> = Map() }
+// An item that's left out keeps its place, with no lamp, so that leaving it out moves nothing else.
+pub type Checklist { pub readonly is_brief: Bool, cues: Map<Text, Map<Text, Set<Text>>> = Map() }
 
-pub fn Checklist.new() -> Checklist {
+pub fn Checklist.new(is_brief: Bool) -> Checklist {
   claim every cue: Text, lamp: Text, item: Text { not result.lists(cue, lamp, item) }
 
-  Checklist {}
+  Checklist { is_brief }
 }
 
 pub spec fn Checklist.lists(self, cue: Str, lamp: Str, item: Str) -> Bool {
   @cues.get(cue) is some(items) and items.get(item) is some(lamps) and lamps.has(lamp)
 }
 
-pub fn Checklist.add(edit self, cue: Str, lamp: Str, items: [Text]) {
-  // It gains these items under this cue and lamp, and nothing else changes.
+pub fn Checklist.add(edit self, cue: Str, lamp: Str, items: [Text], left_out: [Text] = []) {
+  // It gains the items that aren't left out under this cue and lamp, and nothing else changes.
   claim every c: Text, l: Text, item: Text {
     @lists(c, l, item)
-      == ((old self).lists(c, l, item) or (c == cue and l == lamp and items.has(item)))
+      == ((old self).lists(c, l, item)
+        or (c == cue and l == lamp and items.has(item) and not left_out.has(item)))
   }
 
   for item in items {
-    @cues.get_or_insert(cue, Map()).get_or_insert(item, Set()).add(lamp)
+    edit lamps = @cues.get_or_insert(cue, Map()).get_or_insert(item, Set())
+    if not left_out.has(item) { lamps.add(lamp) }
   }
 }
 
@@ -48,7 +51,17 @@ pub fn items_for(translation: Translation, reveals_flip: Bool = false) -> List<T
   items
 }
 
-pub fn Checklist.cue_count(self) -> Int { @cues.size }
+// The items that a brief checklist leaves out of a row, given all those of its lamp's previous row.
+pub fn repeats_to_leave_out(translation: Translation, previous: [Text]) -> List<Text> {
+  kept = translation.notes
+    .filter(note => note.is_due_in_every_cue(translation.shown))
+    .map(note => describe(note, translation.wanted, translation.shown))
+  previous.filter(item => not kept.has(item))
+}
+
+pub fn Checklist.cue_count(self) -> Int { @cues.count((_, items) => lists_any(items)) }
+
+fn lists_any(items: Map<Text, Set<Text>>) -> Bool { items.any((_, lamps) => not lamps.is_empty()) }
 
 pub fn Checklist.text(self, original: Profile, substitute: Profile) -> Text {
   // Each line is printed once, in order, and a name from a file can't start a line of its own.
@@ -65,6 +78,10 @@ fn Checklist.lines(self, original: Profile, substitute: Profile) -> List<Text> {
   }
 
   var lines: List<Text> = ["Rehearsal checklist: {substitute.name} in place of {original.name}"]
+  if @is_brief {
+    lines.push("Brief: an item may still apply in the cues that follow it.")
+  }
+
   lines += warning_on_cells("original", original)
   lines += warning_on_cells("substitute", substitute)
   for axis in unused_axes(original, substitute) {
@@ -74,24 +91,27 @@ fn Checklist.lines(self, original: Profile, substitute: Profile) -> List<Text> {
   if @cues.is_empty() { lines += ["", "No cue needed an approximation."] }
   for cue, items in @cues {
     invariant every done, listed in @cues {
-      _rest.has(done)
-        or every item, lamps in listed { is_under(lines, "Cue {done}", item_line(lamps, item)) }
+      _rest.has(done) or every item, lamps in listed {
+        lamps.is_empty() or is_under(lines, "Cue {done}", item_line(lamps, item))
+      }
     }
 
-    lines += cue_section(cue, items)
+    if lists_any(items) { lines += cue_section(cue, items) }
   }
 
   lines
 }
 
 fn cue_section(cue: Str, items: Map<Text, Set<Text>>) -> List<Text> {
-  claim every item, lamps in items { is_under(result, "Cue {cue}", item_line(lamps, item)) }
+  claim every item, lamps in items {
+    lamps.is_empty() or is_under(result, "Cue {cue}", item_line(lamps, item))
+  }
 
   var lines: List<Text> = ["", "Cue {cue}"]
   for item, lamps in items {
     invariant every at in 2..lines.size { lines[at].starts_with("  [ ] ") }
 
-    lines.push(item_line(lamps, item))
+    if not lamps.is_empty() { lines.push(item_line(lamps, item)) }
   }
 
   lines

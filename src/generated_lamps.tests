@@ -180,7 +180,7 @@ test "the new bytes keep the rules, and every difference is noted" (
   expect notes.count(note => note is :out_of_reach(_))
     == before.pans.count(pan => pan.abs() > reach)
 
-  var checklist = Checklist.new()
+  var checklist = Checklist.new(is_brief: false)
   checklist.add("7", "a", items_for(translation))
   expect checklist.text(original, substitute).lines().count(line => line == "Cue 7")
     == min(notes.size, 1)

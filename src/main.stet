@@ -1,4 +1,4 @@
-// relight ORIGINAL SUBSTITUTE CUES OUT [--hang FILE]
+// relight ORIGINAL SUBSTITUTE CUES OUT [--hang FILE] [--brief]
 //
 // Reads two profiles, a cue sheet and any hang file, and writes OUT/cues.csv and OUT/checklist.txt.
 import cli
@@ -17,6 +17,7 @@ data Options {
   cues: cli.File,        // the show's cues, as CSV
   out: cli.File,         // the folder for cues.csv and checklist.txt
   hang: cli.File?,       // how each lamp is hung, as CSV
+  brief: Bool,           // leave repeated items off the checklist
 }
 
 Options is cli.Cli {
@@ -112,10 +113,11 @@ fn run(options: Options) {
 
   // What's saved is one translation's cues and checklist, from the first profile to the second.
   claim before save(_, new_cues, checklist) {
-    any translate_show(from, to, _, hung) returned translated {
+    any translate_show(from, to, _, hung, is_brief) returned translated {
       read_profile(options.original) returned from
         and read_profile(options.substitute) returned to
         and read_hang(options.hang) returned hung
+        and is_brief == options.brief
         and new_cues == translated.cues.text()
         and checklist == translated.checklist.text(from, to)
     }
@@ -125,7 +127,7 @@ fn run(options: Options) {
   substitute = read_profile(options.substitute)
   cues = read_text(options.cues)
   hang = read_hang(options.hang)
-  show = translate_show(original, substitute, cues, hang) catch failure {
+  show = translate_show(original, substitute, cues, hang, options.brief) catch failure {
     match failure {
       InvalidSheet(e) => fail Failure.invalid_input("{options.cues}: {e.reason}")
       InvalidHang(e) => {

@@ -200,6 +200,127 @@ test "a bad hang file is named, and nothing is written" with scenarios {
   })
 }
 
+const wheel = """
+  <control name="wheel" channel="2">
+    <open from="0" to="9"/>
+    <color name="red" rgb="#ff0000" from="10" to="19"/>
+    <color name="blue" rgb="#0000ff" from="20" to="29"/>
+  </control>
+  """
+
+// It begins with a dimmer, whose value is its percentage.
+fn dimmer_and(others: [Str], top: Int = 100) -> Text {
+  """
+    <fixture name="Lamp" channels="{1 + others.size}">
+      <control name="dimmer" channel="1">
+        <brightness from="0" to="{top}" start="0" end="{top}"/>
+      </control>
+      {others.join("")}
+    </fixture>
+    """
+}
+
+// The original has a color wheel, and the substitute is a plain dimmer.
+fn run_colored(rows: Str, options: Str = "--brief", top: Int = 100) -> CommandResult {
+  write_file("tour.xml", dimmer_and([wheel]))
+  write_file("house.xml", dimmer_and([], top))
+  write_file("cues.csv", "cue,lamp,1,2\n" + rows)
+  run_command("tour.xml house.xml cues.csv out {options}")
+}
+
+fn summary(rows: Int, cues_to_check: Str) -> CommandResult {
+  CommandResult { stdout: "Translated {rows} rows, with {cues_to_check} to check in rehearsal.\n" }
+}
+
+const title = "Rehearsal checklist: Lamp in place of Lamp\n"
+const red = "color #ff0000 (red) becomes #ffffff"
+const blue = "color #0000ff (blue) becomes #ffffff"
+
+fn section(cue: Int, lines: [Text]) -> Text {
+  "\nCue {cue}\n" + lines.map(line => "  [ ] {line}\n").join("")
+}
+
+fn check_brief(sections: [Text]) {
+  expect scenarios.read_file("out/checklist.txt")
+    == "{title}Brief: an item may still apply in the cues that follow it.\n{sections.join("")}"
+}
+
+test "--brief lists a held color once, and writes the same cues" with scenarios {
+  with_tool(() => {
+    rows = "1,A,100,10\n2,A,60,10\n3,A,60,15\n"
+    new_cues = "cue,lamp,1\n1,A,100\n2,A,60\n3,A,60\n"
+    expect run_colored(rows) == summary(3, "1 cue")
+    expect scenarios.read_file("out/cues.csv") == new_cues
+    check_brief([section(1, ["A: {red}"])])
+
+    expect run_colored(rows, "") == summary(3, "3 cues")
+    expect scenarios.read_file("out/cues.csv") == new_cues
+    expect scenarios.read_file("out/checklist.txt")
+      == title + [1, 2, 3].map(cue => section(cue, ["A: {red}"])).join("")
+    expect run_colored(rows, "--brief=yes").exit_code == 2
+  })
+}
+
+test "--brief lists an item again when it comes back" with scenarios {
+  with_tool(() => {
+    reds = "1,A,100,10\n2,A,100,10\n3,A,0,10\n4,A,100,10\n"
+    blues = "5,A,100,20\n6,A,100,20\n7,A,100,0\n8,A,100,20\n"
+    expect run_colored(reds + blues) == summary(8, "4 cues")
+    check_brief([
+      section(1, ["A: {red}"]),
+      section(4, ["A: {red}"]),
+      section(5, ["A: {blue}"]),
+      section(8, ["A: {blue}"]),
+    ])
+  })
+}
+
+test "--brief goes by each lamp's own rows, in the sheet's order" with scenarios {
+  with_tool(() => {
+    rows = "1,A,100,10\n1,B,100,0\n2,A,100,10\n2,B,100,10\n3,B,100,10\n4,A,100,10\n4,B,100,10\n"
+    expect run_colored(rows) == summary(7, "2 cues")
+    check_brief([section(1, ["A: {red}"]), section(2, ["B: {red}"])])
+
+    expect run_colored("1,A,100,10\n3,A,100,10\n2,A,100,0\n") == summary(3, "1 cue")
+    check_brief([section(1, ["A: {red}"])])
+  })
+}
+
+test "--brief compares each item word for word" with scenarios {
+  with_tool(() => {
+    rows = "1,A,100,10\n2,A,100,10\n3,A,90,10\n4,A,50,10\n5,A,50,0\n"
+    expect run_colored(rows, top: 80) == summary(5, "2 cues")
+    expect scenarios.read_file("out/cues.csv")
+      == "cue,lamp,1\n1,A,80\n2,A,80\n3,A,80\n4,A,50\n5,A,50\n"
+    check_brief([
+      section(1, ["A: brightness 100% becomes 80%", "A: {red}"]),
+      section(3, ["A: brightness 90% becomes 80%"]),
+    ])
+
+    expect run_command("house.xml house.xml out/cues.csv again --brief") == summary(5, "0 cues")
+  })
+}
+
+fn axis(name: Str, channel: Int, last: Int, reach: Int) -> Text {
+  angle = "<angle axis='{name}' from='0' to='{last}' start='-{reach}' end='{reach}'/>"
+  "<control name='{name}' channel='{channel}'>{angle}</control>"
+}
+
+test "--brief works with --hang, and lists each flip" with scenarios {
+  with_tool(() => {
+    write_file("tour.xml", dimmer_and([wheel, axis("pan", 3, 180, 180), axis("tilt", 4, 200, 100)]))
+    write_file("house.xml", dimmer_and([axis("pan", 2, 180, 90), axis("tilt", 3, 200, 100)]))
+    write_file("hang.csv", "lamp,reach\nA,flip\n")
+    first = "1,A,100,10,160,120\n2,A,100,10,165,120\n3,A,0,10,165,120\n"
+    write_file("cues.csv", "cue,lamp,1,2,3,4\n{first}4,A,0,0,20,120\n5,A,100,0,20,120\n")
+    expect run_command("tour.xml house.xml cues.csv out --brief --hang hang.csv")
+      == summary(5, "2 cues")
+
+    flip = "A: flipped over, so any pattern is upside down"
+    check_brief([section(1, ["A: {red}", flip]), section(5, [flip])])
+  })
+}
+
 test "the hang file is never overwritten" with scenarios {
   path = each("out/cues.csv", "out/checklist.txt")
   with_tool(() => {

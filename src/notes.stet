@@ -11,6 +11,17 @@ pub type Note =
   | brightness
   | color
 
+// Rules 4, 5 and 8 in NOTES.md promise these under each cue that they apply to, so even a brief
+// checklist repeats them.
+pub fn Note.is_due_in_every_cue(self, shown: Look) -> Bool {
+  match self {
+    :out_of_reach(_) => true
+    :missed(reading) => reading.meaning is not :reset
+    :brightness => shown.is_dark()
+    :unwanted(_) | :color => false
+  }
+}
+
 const level_tolerance = 1_000_000  // One point, in millionths.
 const color_tolerance = 0.05
 

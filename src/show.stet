@@ -1,5 +1,5 @@
 // Translates a whole show.
-import ./checklist { Checklist, items_for }
+import ./checklist { Checklist, items_for, repeats_to_leave_out }
 import ./cue_sheet { InvalidSheet, Row, Sheet }
 import ./encode { CannotGoDark }
 import ./half_turns { Target }
@@ -16,6 +16,7 @@ pub fn translate_show(
   substitute: Profile,
   cues: Str,
   hang: Hang? = none,
+  is_brief: Bool = false,
 ) -> Show {
   claim if succeeds { result.cues.is_even() }
   claim if succeeds {
@@ -25,7 +26,8 @@ pub fn translate_show(
   }
 
   sheet = cue_sheet.read(cues, original.channel_count)
-  translate_sheet(original, substitute, sheet, aim_rows(original, substitute, sheet, hang))
+  aims = aim_rows(original, substitute, sheet, hang)
+  translate_sheet(original, substitute, sheet, aims, is_brief)
 }
 
 fn aim_rows(original: Profile, substitute: Profile, sheet: Sheet, hang: Hang?) -> List<Aim> {
@@ -94,7 +96,13 @@ spec fn is_translation(
 }
 
 // One row that can't be translated refuses the show, so that no cue goes missing unnoticed.
-fn translate_sheet(original: Profile, substitute: Profile, sheet: Sheet, aims: [Aim]) -> Show {
+fn translate_sheet(
+  original: Profile,
+  substitute: Profile,
+  sheet: Sheet,
+  aims: [Aim],
+  is_brief: Bool,
+) -> Show {
   proved require sheet.channel_count == original.channel_count and sheet.is_even()
   proved require aims.size == sheet.rows.size
   claim if succeeds { result.cues.is_even() }
@@ -120,7 +128,8 @@ fn translate_sheet(original: Profile, substitute: Profile, sheet: Sheet, aims: [
     }
   }
 
-  var rows = List<Row>(), checklist = Checklist.new()
+  var rows = List<Row>(), checklist = Checklist.new(is_brief)
+  var latest_items = Map<Text, List<Text>>()  // by lamp, and only for a brief checklist
   spec var listed = List<List<Text>>()
   for at, row in sheet.rows {
     invariant listed.size == at and every i, items in listed {
@@ -143,8 +152,14 @@ fn translate_sheet(original: Profile, substitute: Profile, sheet: Sheet, aims: [
     }
 
     items = items_for(translation, aims[at].reveals_flip)
-    checklist.add(row.cue, row.lamp, items)
+    left_out = match latest_items.get(row.lamp) {
+      some(previous) => repeats_to_leave_out(translation, previous)
+      none => []
+    }
+
+    checklist.add(row.cue, row.lamp, items, left_out)
     spec listed += [items]
+    if is_brief { latest_items[row.lamp] = items }
     rows.push(Row { ..row, frame: translation.frame })
   }
 

@@ -2,8 +2,14 @@ import ./lamps { house_spot, lamp, touring_spot }
 
 const example: [u8] = embed "../examples/cues.csv"
 
-fn checklist_for(original: Profile, substitute: Profile, cues: Str) -> Text {
-  translate_show(original, substitute, cues).checklist.text(original, substitute)
+fn checklist_for(
+  original: Profile,
+  substitute: Profile,
+  cues: Str,
+  is_brief: Bool = false,
+) -> Text {
+  translate_show(original, substitute, cues, is_brief: is_brief).checklist
+    .text(original, substitute)
 }
 
 const dimmer = "<brightness from='0' to='100' start='0' end='100'/>"
@@ -118,6 +124,94 @@ test "a blinder with two dimmers isn't passed as faithful" {
         If they're separate cells or heads, the cues are WRONG, and a blackout may be lit.
 
     No cue needed an approximation.
+
+    """
+}
+
+test "a brief checklist says so on its second line, above the notices" {
+  zoom = "<angle axis='zoom' from='0' to='255' start='10' end='40'/>"
+  expect checklist_for(
+    lamp([dimmer]),
+    lamp([zoom, dimmer, dimmer]),
+    "cue,lamp,1\n1,a,0",
+    is_brief: true,
+  ) == """
+    Rehearsal checklist: Lamp in place of Lamp
+    Brief: an item may still apply in the cues that follow it.
+
+    [ ] The substitute has several controls for brightness, which are taken to act on one beam.
+        If they're separate cells or heads, the cues are WRONG, and a blackout may be lit.
+
+    [ ] The show never sets zoom, so check where it rests.
+
+    No cue needed an approximation.
+
+    """
+}
+
+test "a brief checklist repeats a lost angle, effect, strobe or beam, and nothing else" {
+  original = lamp([
+    dimmer,
+    "<angle axis='pan' from='0' to='200' start='0' end='200'/>",
+    "<effect name='frost' from='0' to='100' start='0' end='100'/>",
+    "<open from='0' to='0'/><strobe from='1' to='20' start='1' end='20'/>",
+    "<idle from='0' to='0'/><reset from='1' to='1'/>",
+  ])
+
+  substitute = lamp([
+    "<brightness from='0' to='1' start='0' end='100'/>",
+    "<angle axis='pan' from='0' to='10' start='0' end='100'/>",
+    "<effect name='dots' from='0' to='255'/>",
+  ])
+
+  cues = """
+    cue,lamp,1,2,3,4,5
+    1,a,70,150,40,5,1
+    1,b,1,13,0,0,0
+    1,dark,0,150,0,0,1
+    2,a,70,150,40,5,1
+    2,b,1,13,0,0,0
+    2,dark,0,150,0,0,1
+    """
+  expect checklist_for(original, substitute, cues, is_brief: true) == """
+    Rehearsal checklist: Lamp in place of Lamp
+    Brief: an item may still apply in the cues that follow it.
+
+    Cue 1
+      [ ] a, dark: pan 150° is OUT OF REACH, and becomes pan 100°
+      [ ] a: "frost" at 40 can't be reproduced, and is left out
+      [ ] a: strobe at 5 Hz can't be reproduced, and is left out
+      [ ] a, dark: the reset isn't sent, so do it by hand if it's needed
+      [ ] a: brightness 70% becomes 100%
+      [ ] a, b: "dots" can't be taken out
+      [ ] b: pan 13° can't be reproduced, and becomes pan 10°
+      [ ] b: brightness 1% becomes dark
+
+    Cue 2
+      [ ] a, dark: pan 150° is OUT OF REACH, and becomes pan 100°
+      [ ] a: "frost" at 40 can't be reproduced, and is left out
+      [ ] a: strobe at 5 Hz can't be reproduced, and is left out
+      [ ] b: pan 13° can't be reproduced, and becomes pan 10°
+      [ ] b: brightness 1% becomes dark
+
+    """
+}
+
+test "a brief checklist keeps its cues in order when the sheet is sorted by lamp" {
+  switch = lamp(["<brightness from='0' to='1' start='0' end='100'/>"])
+  cues = "cue,lamp,1\n1,a,70\n2,a,70\n3,a,80\n1,b,100\n2,b,60\n3,b,60"
+  expect checklist_for(lamp([dimmer]), switch, cues, is_brief: true) == """
+    Rehearsal checklist: Lamp in place of Lamp
+    Brief: an item may still apply in the cues that follow it.
+
+    Cue 1
+      [ ] a: brightness 70% becomes 100%
+
+    Cue 2
+      [ ] b: brightness 60% becomes 100%
+
+    Cue 3
+      [ ] a: brightness 80% becomes 100%
 
     """
 }
