@@ -74,3 +74,30 @@ for target in cues.csv my-notes.txt; do
   cmp expected.csv linked/cues.csv
   echo mine | cmp - linked/my-notes.txt
 done
+
+# 24 lamps hold each of two levels for twenty cues, and the substitute is only a switch. Lamp n
+# changes at cues n, n + 20 and so on, up to lamp 10. The others never change.
+cat > switch.xml <<'XML'
+<fixture name="Switch" channels="2">
+  <control name="relay" channel="1"><brightness from="0" to="1" start="0" end="100"/></control>
+  <control name="pan" channel="2"><angle axis="pan" from="0" to="255" start="0" end="255"/></control>
+</fixture>
+XML
+awk 'BEGIN {
+  print "cue,lamp,1,2,3" > "held.csv"
+  for (cue = 1; cue <= 3000; cue++) {
+    for (lamp = 1; lamp <= 24; lamp++) {
+      is_high = lamp <= 10 && int((cue + 20 - lamp) / 20) % 2
+      print cue "," lamp ",0,0," (is_high ? 204 : 153) > "held.csv"
+    }
+    if (cue % 20 >= 1 && cue % 20 <= 10) print "Cue " cue > "changes.txt"
+  }
+}'
+
+"$PROGRAM" original.xml switch.xml held.csv full > summary
+echo 'Translated 72,000 rows, with 3,000 cues to check in rehearsal.' | diff - summary
+"$PROGRAM" --brief original.xml switch.xml held.csv brief > summary
+echo 'Translated 72,000 rows, with 1,500 cues to check in rehearsal.' | diff - summary
+cmp full/cues.csv brief/cues.csv
+grep '^Cue ' brief/checklist.txt | cmp - changes.txt
+test "$(grep -c '^  . . [0-9]*: brightness' brief/checklist.txt)" = 1500
