@@ -2,7 +2,7 @@
 import codec
 import printf
 import ./look { Look, Reading, percent }
-import ./notes { Note }
+import ./notes { Note, is_promised }
 import ./profile { Profile }
 import ./range { Amount, Meaning, Number, Primary, distance }
 import ./translation { Translation }
@@ -12,6 +12,7 @@ import ./translation { Translation }
 pub type Checklist { pub readonly is_brief: Bool, cues: Map<Text, Map<Text, Set<Text>>> = Map() }
 
 pub fn Checklist.new(is_brief: Bool) -> Checklist {
+  claim result.is_brief == is_brief
   claim every cue: Text, lamp: Text, item: Text { not result.lists(cue, lamp, item) }
 
   Checklist { is_brief }
@@ -53,10 +54,22 @@ pub fn items_for(translation: Translation, reveals_flip: Bool = false) -> List<T
 
 // The items that a brief checklist leaves out of a row, given all those of its lamp's previous row.
 pub fn repeats_to_leave_out(translation: Translation, previous: [Text]) -> List<Text> {
+  claim every item: Text {
+    result.has(item) == (previous.has(item) and not is_promised_item(translation, item))
+  }
+
   kept = translation.notes
     .filter(note => note.is_due_in_every_cue(translation.shown))
     .map(note => describe(note, translation.wanted, translation.shown))
   previous.filter(item => not kept.has(item))
+}
+
+pub spec fn is_promised_item(translation: Translation, item: Text) -> Bool {
+  any note in translation.notes {
+    is_promised(note, translation.shown)
+      and describe(note, translation.wanted, translation.shown) returns _
+      and describe(note, translation.wanted, translation.shown) == item
+  }
 }
 
 pub fn Checklist.cue_count(self) -> Int { @cues.count((_, items) => lists_any(items)) }

@@ -14,12 +14,22 @@ pub type Note =
 // Rules 4, 5 and 8 in NOTES.md promise these under each cue that they apply to, so even a brief
 // checklist repeats them.
 pub fn Note.is_due_in_every_cue(self, shown: Look) -> Bool {
+  claim result == is_promised(self, shown)
+
   match self {
     :out_of_reach(_) => true
     :missed(reading) => reading.meaning is not :reset
     :brightness => shown.is_dark()
     :unwanted(_) | :color => false
   }
+}
+
+// An angle that's out of reach, an angle, an effect or a strobe that's missed, or a lamp that's
+// out.
+pub spec fn is_promised(note: Note, shown: Look) -> Bool {
+  note is :out_of_reach(_)
+    or (note is :missed(reading) and reading.meaning != :reset)
+    or (note == :brightness and shown.is_dark())
 }
 
 const level_tolerance = 1_000_000  // One point, in millionths.

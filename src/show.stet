@@ -1,5 +1,5 @@
 // Translates a whole show.
-import ./checklist { Checklist, items_for, repeats_to_leave_out }
+import ./checklist { Checklist, is_promised_item, items_for, repeats_to_leave_out }
 import ./cue_sheet { InvalidSheet, Row, Sheet }
 import ./encode { CannotGoDark }
 import ./half_turns { Target }
@@ -18,7 +18,10 @@ pub fn translate_show(
   hang: Hang? = none,
   is_brief: Bool = false,
 ) -> Show {
-  claim if succeeds { result.cues.is_even() }
+  claim if succeeds {
+    result.cues.is_even() and result.checklist.is_brief == is_brief
+  }
+
   claim if succeeds {
     cue_sheet.read(cues, original.channel_count) returns sheet
       and aim_rows(original, substitute, sheet, hang) returns aims
@@ -73,6 +76,7 @@ fn targets_of(original: Profile, sheet: Sheet, hang: Hang) -> List<Target> {
 
 // There's one new row for each old one, in order, and only its channels have changed. Each of a
 // row's notes is on the checklist, under that row's cue and lamp, and so is a flip that it reveals.
+// A brief checklist may lack a repeat, unless it's one that's promised under every cue.
 spec fn is_translation(
   original: Profile,
   substitute: Profile,
@@ -91,8 +95,38 @@ spec fn is_translation(
         and items_for(translation, aims[i].reveals_flip) returns _
         and every item in items_for(translation, aims[i].reveals_flip) {
           show.checklist.lists(row.cue, row.lamp, item)
+            or (show.checklist.is_brief
+              and is_repeat(original, substitute, sheet.rows, aims, i, item)
+              and not is_promised_item(translation, item))
         }
     }
+}
+
+// Whether the previous row of this row's lamp has the item, listed or not.
+spec fn is_repeat(
+  original: Profile,
+  substitute: Profile,
+  rows: [Row],
+  aims: [Aim],
+  at: Int,
+  item: Text,
+) -> Bool {
+  require 0 <= at < rows.size and aims.size == rows.size
+
+  any before in 0..at {
+    is_last_row_of(rows[at].lamp, rows, before, at)
+      and rows[before].frame.size == original.channel_count
+      and translate(original, substitute, rows[before].frame, aims[before].pose) returns translation
+      and items_for(translation, aims[before].reveals_flip) returns _
+      and items_for(translation, aims[before].reveals_flip).has(item)
+  }
+}
+
+// Whether it's the lamp's last row before the end.
+spec fn is_last_row_of(lamp: Text, rows: [Row], at: Int, end: Int) -> Bool {
+  0 <= at < end <= rows.size
+    and rows[at].lamp == lamp
+    and every later in at + 1..end { rows[later].lamp != lamp }
 }
 
 // One row that can't be translated refuses the show, so that no cue goes missing unnoticed.
@@ -105,7 +139,10 @@ fn translate_sheet(
 ) -> Show {
   proved require sheet.channel_count == original.channel_count and sheet.is_even()
   proved require aims.size == sheet.rows.size
-  claim if succeeds { result.cues.is_even() }
+  claim if succeeds {
+    result.cues.is_even() and result.checklist.is_brief == is_brief
+  }
+
   claim if succeeds { is_translation(original, substitute, sheet, aims, result) }
   claim if fails {
     any i, row in sheet.rows {
@@ -113,7 +150,8 @@ fn translate_sheet(
     }
   }
 
-  // Nothing is listed under a cue or a lamp that it doesn't belong to.
+  // Nothing is listed under a cue or a lamp that it doesn't belong to, and a brief checklist lists
+  // no repeat but a promised one.
   claim if succeeds {
     every cue: Text, lamp: Text, item: Text {
       if result.checklist.lists(cue, lamp, item) {
@@ -123,6 +161,9 @@ fn translate_sheet(
             and translate(original, substitute, row.frame, aims[i].pose) returns translation
             and items_for(translation, aims[i].reveals_flip) returns _
             and items_for(translation, aims[i].reveals_flip).has(item)
+            and (not is_brief
+              or not is_repeat(original, substitute, sheet.rows, aims, i, item)
+              or is_promised_item(translation, item))
         }
       }
     }
@@ -130,7 +171,7 @@ fn translate_sheet(
 
   var rows = List<Row>(), checklist = Checklist.new(is_brief)
   var latest_items = Map<Text, List<Text>>()  // by lamp, and only for a brief checklist
-  spec var listed = List<List<Text>>()
+  spec var listed = List<List<Text>>(), omitted = List<List<Text>>()
   for at, row in sheet.rows {
     invariant listed.size == at and every i, items in listed {
       translate(original, substitute, sheet.rows[i].frame, aims[i].pose) returns done
@@ -138,8 +179,39 @@ fn translate_sheet(
         and items == items_for(done, aims[i].reveals_flip)
     }
 
+    invariant omitted.size == at and every i, left_out in omitted {
+      translate(original, substitute, sheet.rows[i].frame, aims[i].pose) returns done
+        and every item: Text {
+          left_out.has(item)
+            == (is_brief
+              and is_repeat(original, substitute, sheet.rows, aims, i, item)
+              and not is_promised_item(done, item))
+        }
+    }
+
     invariant every i, items in listed {
-      every item in items { checklist.lists(sheet.rows[i].cue, sheet.rows[i].lamp, item) }
+      every item in items {
+        omitted[i].has(item) or checklist.lists(sheet.rows[i].cue, sheet.rows[i].lamp, item)
+      }
+    }
+
+    invariant every cue: Text, lamp: Text, item: Text {
+      if checklist.lists(cue, lamp, item) {
+        any i in 0..at {
+          sheet.rows[i].cue == cue
+            and sheet.rows[i].lamp == lamp
+            and listed[i].has(item)
+            and not omitted[i].has(item)
+        }
+      }
+    }
+
+    invariant checklist.is_brief == is_brief and (is_brief or latest_items.is_empty())
+    invariant not is_brief or every i in 0..at { latest_items.has(sheet.rows[i].lamp) }
+    invariant every lamp, items in latest_items {
+      any last in 0..at {
+        is_last_row_of(lamp, sheet.rows, last, at) and items == listed[last]
+      }
     }
 
     translation = translate(original, substitute, row.frame, aims[at].pose) catch e {
@@ -159,6 +231,7 @@ fn translate_sheet(
 
     checklist.add(row.cue, row.lamp, items, left_out)
     spec listed += [items]
+    spec omitted += [left_out]
     if is_brief { latest_items[row.lamp] = items }
     rows.push(Row { ..row, frame: translation.frame })
   }
