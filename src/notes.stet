@@ -107,6 +107,17 @@ pub spec fn is_beam_accounted_for(wanted: Look, shown: Look, notes: [Note]) -> B
   }
 }
 
+// The notes that a brief checklist never leaves out are enough to account for every angle, effect
+// and strobe, and for a lamp that goes out.
+pub proof fn brief_hides_no_loss(substitute: Profile, wanted: Look, shown: Look) {
+  spec kept = compare(substitute, wanted, shown).filter(note => note.is_due_in_every_cue(shown))
+  claim every reading in wanted.readings {
+    reading.meaning is :reset or is_accounted_for(reading, substitute, wanted, shown, kept)
+  }
+
+  claim if shown.is_dark() and not wanted.is_dark() { kept.has(:brightness) }
+}
+
 // Whether what a note says is so. Without this, notes on everything would keep the other promises.
 pub spec fn is_warranted(note: Note, substitute: Profile, wanted: Look, shown: Look) -> Bool {
   match note {

@@ -33,6 +33,13 @@ pub fn translate_show(
   translate_sheet(original, substitute, sheet, aims, is_brief)
 }
 
+pub proof fn brief_changes_no_cue(original: Profile, substitute: Profile, cues: Str, hang: Hang?) {
+  claim if translate_show(original, substitute, cues, hang, false) returns full
+      and translate_show(original, substitute, cues, hang, true) returns brief {
+    brief.cues == full.cues
+  }
+}
+
 fn aim_rows(original: Profile, substitute: Profile, sheet: Sheet, hang: Hang?) -> List<Aim> {
   proved require sheet.channel_count == original.channel_count and sheet.is_even()
   claim if succeeds { result.size == sheet.rows.size }
