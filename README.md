@@ -101,6 +101,22 @@ but it lists a flipped passage once, under its first lit row:
 
       [ ] Left: flipped over, so any pattern is upside down
 
+## A brief checklist
+With `--brief`, a lamp's item is left out if that lamp's previous row in the sheet has the same
+item, word for word, whether or not it was printed there. So a color that's held for twenty cues is
+listed under the first alone, and again if it comes back after a row without it, such as a blackout.
+A shared line names only the lamps that still list its item. A cue with nothing left gets no
+heading, and isn't counted among the cues to check. The notices above the first cue stay, and the
+second line is:
+
+    Brief: an item may still apply in the cues that follow it.
+
+That shortens the items on color, brightness, resets, and effects that can't be taken out. These are
+still listed in every cue, since the rules in NOTES.md promise them there:
+- An angle that's OUT OF REACH.
+- An angle, an effect or a strobe that can't be reproduced.
+- A lit lamp that becomes dark.
+
 ## Limits
 - **Cells.** A profile describes one beam. For a lamp with several cells or heads, describe just
   one, and give each a row of its own in the cues. A profile that has the same primary on more than
@@ -143,8 +159,12 @@ to:
 **The whole show.**
 - The new CSV has one row for each old one, in order, with the same cue, lamp and other labels. Its
   channels are that row's translation, as whole numbers under their own headings.
-- Each note is printed under its row's cue, on a line that names its lamp. A name can't start a line
-  of its own.
+- Each note is printed under its row's cue, on a line that names its lamp, unless `--brief` leaves
+  it out. A name can't start a line of its own.
+- `--brief` leaves out just the items that the lamp's previous row has too, so each is listed in the
+  cue where it starts. It leaves out none on an angle that's out of reach, on a missed angle, effect
+  or strobe, or on a lamp that goes out. That the text has no more than what's left is only tested.
+- The new cues are the same with and without `--brief`.
 - Once the CSV files have been read, the show is refused only if one of its rows is, or if one of
   its lamps has no row in the hang file.
 - Each row gets its own lamp's correction. Without `--hang`, none is corrected or turned.
@@ -172,6 +192,8 @@ have a random hang file.
 - Reading the hang file: its columns, its values, and what's refused.
 - That the command hands each input file's contents to its reader.
 - The wording of each note, and that the checklist has no other items.
+- A brief checklist's second line, its order, that an empty cue has no heading, and the count of
+  cues to check. Random shows' brief checklists are compared with their full ones, less the repeats.
 - How bright a lit lamp is, its color, and the notes on those, apart from a lamp that goes out.
 - How a lamp goes dark, beyond the rules above: that the dimmer is at 0 where the original's counts
   as 0, when the shutter closes, and that a lone switch stays on behind closed flags.
