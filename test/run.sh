@@ -80,7 +80,9 @@ done
 cat > switch.xml <<'XML'
 <fixture name="Switch" channels="2">
   <control name="relay" channel="1"><brightness from="0" to="1" start="0" end="100"/></control>
-  <control name="pan" channel="2"><angle axis="pan" from="0" to="255" start="0" end="255"/></control>
+  <control name="pan" channel="2">
+    <angle axis="pan" from="0" to="255" start="0" end="255"/>
+  </control>
 </fixture>
 XML
 awk 'BEGIN {
