@@ -130,56 +130,65 @@ still listed in every cue, since the rules in NOTES.md promise them there:
   note.
 
 ## What's proved
-**Each row.** For any two profiles and any channel values, about the bytes that they're translated
-to:
-- Each pan and tilt is corrected and turned as above, and all else that the row asks for is left
-  alone. The angles below are the corrected and turned ones.
+The rules go by what the profiles say. *Dark* means that a closed shutter, a dimmer at 0 or the
+colors stop red, green and blue, or that the original's dimmer or shutter is on a reset. So a lamp
+that counts as dark may still leak through its color flags, or shine from a white emitter that's
+written as an effect. Any other lamp is *lit*. Its brightness and color are only tested.
+
+A *note* is an item for the checklist. The proofs say which notes a row gets, and that they're
+printed. Their wording, the numbers in them, and that nothing else is printed are only tested.
+
+**Each row,** for any two profiles and any channel values:
+- The hang file changes only pan and tilt, which are corrected and turned as above. The angles below
+  are the corrected and turned ones.
 - Every channel is from 0 to 255, and every control's value, on one channel or two, lies in a range
   of the substitute's profile. Amounts follow the range's straight line, to a millionth.
 - The substitute is never sent a reset. It strobes only where the original is lit and strobing, and
   within 5% of its rate.
-- A dark lamp stays dark. Dark means that a closed shutter, a dimmer at 0 or the colors stop all
-  three primaries, or that the original's dimmer or shutter is on a reset. A substitute with a
-  shutter, a dimmer that reaches 0 or a #000000 slot always manages that. For any other it's checked
-  at run time, on every row, and the show is refused if it fails.
-- With one of those three, a row is refused only if it has a value in none of the original's ranges.
+- A dark lamp stays dark. A substitute with a shutter, a dimmer that reaches 0 or a #000000 slot
+  always manages that. For any other it's checked on every row, and the show is refused if it fails.
+- If the substitute has such a shutter, dimmer or slot, a row fails to translate only if it has a
+  value in none of the original's ranges.
 - If the substitute has brightness on several controls, a dark cue leaves each of them at 0% or
-  closed, unless it has neither.
-- Where the original's colors stop all its light, a dimmer that fades to 0 is at 0% or closed too.
+  closed, unless that control can do neither.
+- Where the original's colors stop all its light, the substitute's dimmer is at 0% or closed too, if
+  it's one that fades to 0.
 - Every angle beyond the substitute's reach gets a note, and so does every reset.
 - A lit lamp stays lit, or gets a note. Each of its angles is reproduced within 0.5°, and each
-  effect and strobe within 5%, or gets a note. So does an effect that's on where the show's is off.
-  If two controls have one axis or effect, it's enough that either matches.
+  effect and strobe within 5%, or gets a note. An effect that it gains gets a note too. If two
+  controls have one axis or effect, it's enough that either matches.
 - Lit or dark, an axis gets the nearest angle that the substitute has, to a millionth of a degree.
   That's proved where the row gives the axis one angle, and the substitute's controls for it hold
   nothing else but open, idle, strobe and reset ranges.
 - A note on an angle, an effect or a strobe means that the new cue really differs. It isn't proved
   that no other setting would have matched.
 
-**The whole show.**
+**The whole show:**
 - The new CSV has one row for each old one, in order, with the same cue, lamp and other labels. Its
-  channels are that row's translation, as whole numbers under their own headings.
+  channels are that row's translation, as whole numbers under their own headings. Every row below
+  the first counts as a cue, even a second row of headings.
 - Each note is printed under its row's cue, on a line that names its lamp, unless `--brief` leaves
-  it out. A name can't start a line of its own.
-- `--brief` leaves out just the items that the lamp's previous row has too, so each is listed in the
-  cue where it starts. It leaves out none on an angle that's out of reach, on a missed angle, effect
-  or strobe, or on a lamp that goes out. That the text has no more than what's left is only tested.
+  it out. A line break in a name can't add a line to the checklist. The order of the checklist's
+  cues isn't proved.
+- `--brief` leaves out an item only if the lamp's previous row has it too, so each is listed in the
+  cue where it starts. It leaves out every such repeat, except for an angle that's out of reach, a
+  missed angle, effect or strobe, and a lamp that goes out. Those are always listed.
 - The new cues are the same with and without `--brief`.
-- Once the CSV files have been read, the show is refused only if one of its rows is, or if one of
-  its lamps has no row in the hang file.
+- Once the CSV files have been read, the show fails to translate only if one of its rows does, or if
+  one of its lamps has no row in the hang file.
 - Each row gets its own lamp's correction. Without `--hang`, none is corrected or turned.
 - A lamp's half turns change only between two of its rows that are both dark.
-- Each passage takes a number of half turns that's allowed, and no other that's allowed is better by
-  the four priorities. So none gives a smaller worst miss among its lit rows.
-- A flip is listed under the first lit row of each flipped passage, and under no other row.
+- Each passage takes the best number of half turns that it's allowed, by the four priorities above.
+  So no other allowed number gives a smaller worst miss among its lit rows.
+- The first lit row of each flipped passage gets a note of the flip, and no other row does.
 
-**The files.**
+**The files:**
 - A profile has just the controls and ranges that its XML elements give, with their channels, values
   and amounts. Each tag, such as `reset`, `strobe` or `closed`, is read as that kind of range.
 - No profile that's accepted has the same primary on two controls.
-- A run that succeeds has saved the cues and the checklist of one translation, from the first
-  profile to the second. It saves or removes under no other name, and only starts once it has found
-  that neither of the two is an input.
+- A run that succeeds has saved cues.csv and checklist.txt from one translation, from the first
+  profile to the second. It first checks that neither is an input, and it saves or removes no file
+  of any other name.
 
 The proofs start from the elements that Python returns, and from the csv library's definition of a
 file's cells. They cover runs that finish, and don't rule out a panic or running out of memory.
