@@ -343,6 +343,22 @@ test "an input is never overwritten" with scenarios {
   })
 }
 
+test "a cues.csv with no checklist beside it is left alone" with scenarios {
+  with_tool(() => {
+    write_file("show/act2.csv", "cue,lamp,1\n3,a,128\n")
+    expect run_command("dimmer.xml dimmer.xml show/act2.csv show") == refusal(
+      2,
+      "show/cues.csv has no checklist.txt beside it and would be overwritten, so choose another folder",
+    )
+    expect scenarios.read_file("show/cues.csv") == cues
+    expect scenarios.read_file("show/checklist.txt") is none
+
+    write_file("show/checklist.txt", "")
+    expect run_command("dimmer.xml dimmer.xml show/act2.csv show").exit_code == 0
+    expect scenarios.read_file("show/cues.csv") == "cue,lamp,1\n3,a,128\n"
+  })
+}
+
 test "cues aren't left without their checklist when it can't be written" with scenarios {
   with_tool(() => {
     write_file("out/cues.csv", "old")

@@ -75,6 +75,21 @@ for target in cues.csv my-notes.txt; do
   echo mine | cmp - linked/my-notes.txt
 done
 
+# A link named cues.csv stays if it has no checklist beside it, wherever it leads.
+for target in act1.csv missing.csv cues.csv ../expected.csv ../missing.csv; do
+  rm -rf lone
+  mkdir lone
+  echo mine > lone/act1.csv
+  ln -s "$target" lone/cues.csv
+  code=0
+  "$PROGRAM" original.xml substitute.xml cues.csv lone 2> error || code=$?
+  test "$code" = 2
+  grep -q 'would be overwritten' error
+  test "$(readlink lone/cues.csv)" = "$target"
+  test "$(ls -A lone | wc -l)" -eq 2
+  echo mine | cmp - lone/act1.csv
+done
+
 # 24 lamps hold each of two levels for twenty cues, and the substitute is only a switch. Lamp n
 # changes at cues n, n + 20 and so on, up to lamp 10. The others never change.
 cat > switch.xml <<'XML'
