@@ -85,12 +85,20 @@ fn save(out: Path, cues: Str, checklist: Str) {
   }
 
   // No other file is touched, so the check on these two covers every input.
-  claim never uses files except [io.make_folders, io.lock, io.remove, io.save]
+  claim never uses files except [io.make_folders, io.lock, io.exists, io.remove, io.save]
   claim before io.remove(path, _) { path == cues_path(out) or path == checklist_path(out) }
   claim before io.save(path, _, _) { path == cues_path(out) or path == checklist_path(out) }
 
   // A save follows a link, so each name is cleared first.
   claim before io.save(path, _, _) { io.remove(path, _) returned _ }
+
+  // So nothing is changed unless the folder has no cues.csv, or has a checklist too.
+  claim before io.remove(_, _) {
+    io.exists(cues_path(out)) returned false or io.exists(checklist_path(out)) returned true
+  }
+
+  // Without the lock, it could see another run's cues and then miss their checklist.
+  claim before io.exists(_) { io.lock returned _ }
 
   io.make_folders(out)
   _lock = io.lock("{out}/")
