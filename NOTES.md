@@ -25,6 +25,7 @@
 11. No allowed number of half turns gives a passage a smaller worst miss among its lit rows.
 12. The new cues are the same with and without `--brief`, and without it no item is left out.
 13. With `--brief`, every item is still listed in the cue where it starts for its lamp.
+14. A cues.csv with no checklist beside it is never replaced or removed.
 
 ## Other rules
 - The files are in the formats that README.md gives. A maker's or a desk's profile has to be
@@ -78,5 +79,7 @@
 - Not every combination of settings is searched. Color is chosen before effects, so it can lose its
   wheel to a gobo though another wheel has that color. The loss is listed.
 - A run that fails while it's writing may leave the folder with no cues.csv, or with neither file.
-- A link named cues.csv or checklist.txt in the folder is replaced by the new file. If it leads out
-  of the folder or to an input, the run is refused.
+- Rule 14 goes by the names in the folder, so even a broken link or a folder counts as its cues.csv
+  or its checklist.txt.
+- Unless rule 14 keeps it, a link named cues.csv or checklist.txt in the folder is replaced by the
+  new file. If it leads out of the folder or to an input, the run is refused.

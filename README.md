@@ -17,9 +17,13 @@ cues.csv, and checklist.txt, which has items like these:
       [ ] Left, Right: "waves" can't be reproduced, and is left out
       [ ] Left, Right: color #5fc3ff becomes #80b0ff (steel blue)
 
+If the folder already has both files, they're replaced without a warning, even if you've edited
+them. If it has a cues.csv, even a link, and no checklist.txt, the run is refused and nothing
+changes.
+
 It exits with 0 when both are written, whatever is on the checklist. It exits with 1 for a mistake
-in a profile, a cue or the hang file, 2 for a wrong command line or a file it can't read, and 3 if
-it can't write.
+in a profile, a cue or the hang file, 2 for a wrong command line, a file it can't read or one that
+it refuses to overwrite, and 3 if it can't write.
 
 ## Cues
 A UTF-8 CSV file, with a row for each lamp in each cue. It has the columns `cue` and `lamp`, and one
@@ -189,6 +193,8 @@ printed. Their wording, the numbers in them, and that nothing else is printed ar
 - A run that succeeds has saved cues.csv and checklist.txt from one translation, from the first
   profile to the second. It first checks that neither is an input, and it saves or removes no file
   of any other name.
+- It saves or removes nothing until it has seen that the folder has no cues.csv, or has a
+  checklist.txt.
 
 The proofs start from the elements that Python returns, and from the csv library's definition of a
 file's cells. They cover runs that finish, and don't rule out a panic or running out of memory.

@@ -67,6 +67,8 @@ fn refuse_to_overwrite(input: cli.File, out: Path) {
 
   for output in [cues_path(out), checklist_path(out)] {
     is_input = io.is_same_file(input.path(), output) catch e {
+      // If that's a link that can't be followed, the user should still hear why it has to stay.
+      refuse_lone_cues(out)
       fail Failure.cannot_start(e.unquoted())
     }
 
@@ -76,8 +78,20 @@ fn refuse_to_overwrite(input: cli.File, out: Path) {
   }
 }
 
+// No run leaves cues.csv without a checklist, so such a file is the user's own.
+fn refuse_lone_cues(out: Path) {
+  is_lone = (io.exists(cues_path(out)) and not io.exists(checklist_path(out))) catch e {
+    fail Failure.cannot_start(e.unquoted())
+  }
+
+  if is_lone {
+    problem = "has no checklist.txt beside it and would be overwritten"
+    fail Failure.cannot_start("{cues_path(out).display()} {problem}, so choose another folder")
+  }
+}
+
 // The old cues go first and the new ones come last. So wherever a run stops, cues.csv is never
-// beside another run's checklist.
+// alone or beside another run's checklist.
 fn save(out: Path, cues: Str, checklist: Str) {
   claim if succeeds {
     io.save(checklist_path(out), checklist.bytes, _) returned _
@@ -102,6 +116,7 @@ fn save(out: Path, cues: Str, checklist: Str) {
 
   io.make_folders(out)
   _lock = io.lock("{out}/")
+  refuse_lone_cues(out)
   io.remove(cues_path(out))
   io.remove(checklist_path(out))
   io.save(checklist_path(out), checklist)
@@ -150,7 +165,7 @@ fn run(options: Options) {
   refuse_to_overwrite(options.substitute, out)
   refuse_to_overwrite(options.cues, out)
   if options.hang is some(file) { refuse_to_overwrite(file, out) }
-  save(out, show.cues.text(), show.checklist.text(original, substitute)) catch e {
+  save(out, show.cues.text(), show.checklist.text(original, substitute)) catch io.Error(e) {
     fail Failure.write_failed(e.unquoted())
   }
 

@@ -369,7 +369,13 @@ test "cues aren't left without their checklist when it can't be written" with sc
 }
 
 test "two runs into one folder act as if one ran after the other" with scenarios {
+  is_used = each(false, true)
   with_tool(() => {
+    if is_used {
+      write_file("out/cues.csv", "old cues")
+      write_file("out/checklist.txt", "old checklist")
+    }
+
     check_concurrent(
       "dimmer.xml switch.xml show/cues.csv out",
       "dimmer.xml dimmer.xml show/cues.csv out",
@@ -390,5 +396,15 @@ test "whatever fails, cues.csv is never beside another run's checklist" with sce
     }
 
     expect scenarios.read_file("show/cues.csv") == cues
+  })
+}
+
+test "whatever fails, a cues.csv with no checklist beside it stays so" with scenarios {
+  with_tool(() => {
+    write_file("out/cues.csv", "act 1")
+    simulate(() => { _ = run_command("dimmer.xml switch.xml show/cues.csv out") })
+
+    expect scenarios.read_file("out/cues.csv") == "act 1"
+    expect scenarios.read_file("out/checklist.txt") is none
   })
 }
