@@ -92,6 +92,17 @@ test "a bar with two cells is refused, as the original or the substitute" with s
   })
 }
 
+test "two acts' files that were joined are refused at the second's headings" with scenarios {
+  with_tool(() => {
+    write_file("spot.xml", fixture([("left", "brightness"), ("right", "brightness")]))
+    write_file("acts.csv", "cue,lamp,1,2\n1,A,255,10\ncue,lamp,2,1\n2,A,153,0\n")
+    expect run_command("spot.xml spot.xml acts.csv out")
+      == refusal(1, "acts.csv: line 3: this row repeats the headings")
+    expect scenarios.read_file("out/cues.csv") is none
+    expect scenarios.read_file("out/checklist.txt") is none
+  })
+}
+
 fn mover(pan: Int, tilt: Int) -> Text {
   """
     <fixture name="Mover {pan}" channels="3">
