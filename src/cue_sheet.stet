@@ -10,6 +10,11 @@ pub fn read(text: Str, channel_count: Size) -> Sheet {
   claim if succeeds { result.channel_count == channel_count and result.is_even() }
   claim if succeeds { is_read_from(result, text) }
 
+  // A row of headings never becomes a cue.
+  claim if succeeds {
+    every i in 1..cells_in(text).size { not has_headings(cells_in(text)[i], channel_count) }
+  }
+
   // So no old channel's column is carried along beside the new ones.
   claim if succeeds {
     every heading in result.label_headings { heading.trim().to_int() is none }
@@ -78,6 +83,16 @@ spec fn has_cell(headings: [List<u8>], cells: [List<u8>], name: [u8], value: [u8
 }
 
 spec fn is_headed(heading: [u8], name: [u8]) -> Bool { heading.trim().equals_no_case_ascii(name) }
+
+spec fn has_headings(cells: [List<u8>], channel_count: Int) -> Bool {
+  has_heading(cells, "cue")
+    and has_heading(cells, "lamp")
+    and every channel in 0..channel_count { has_heading(cells, signed_decimal(channel + 1)) }
+}
+
+spec fn has_heading(cells: [List<u8>], name: [u8]) -> Bool {
+  any cell in cells { is_headed(csv.without_bom(cell.trim(), true), name) }
+}
 
 // Where each thing is in a row.
 type Columns { cue: Int, lamp: Int, labels: List<Int>, channels: List<Int> }

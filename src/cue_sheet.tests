@@ -1,3 +1,6 @@
+import random
+import ./model_lamps { pick }
+
 fn refusal(text: Str) -> Text {
   _ = read(text, 2) catch e { return e.reason }
   "accepted"
@@ -38,4 +41,34 @@ test "what's written reads back the same" (note: Text, first: u8, second: u8) {
   row = Row { line: 2, cue: "1", lamp: "a", labels: ["1", "a", note], frame: [first, second] }
   sheet = Sheet { label_headings: ["cue", "lamp", "note"], channel_count: 2, rows: [row] }
   expect read(sheet.text(), 2) == sheet
+}
+
+test "a second file's headings are refused, however it writes them" (seed: u64) {
+  var rng = random.new(seed)
+  var names: List<Text> = [
+    pick(edit rng, ["cue", "CUE"]),
+    pick(edit rng, ["lamp", "Lamp"]),
+    "1",
+    "2",
+  ]
+  for label in ["fade", "", "3"] {
+    if rng.below(3) == 0 { names.push(label) }
+  }
+
+  var cells = names.map(name => {
+    quote = pick(edit rng, ["", "\""])
+    "{quote}{pick(edit rng, ["", " "])}{name}{pick(edit rng, ["", " \t"])}{quote}"
+  })
+
+  if rng.below(4) == 0 { cells.push("\"two\nlines\"") }
+  rng.shuffle(edit cells)
+  (mark, end) = (pick(edit rng, ["", "\u{feff}"]), pick(edit rng, ["\n", "\r\n"]))
+  first = "{mark}cue,lamp,note,1,2{end}1,a,\"two{end}lines\",0,0{end}{end}"
+  second = mark + cells.join(",") + pick(edit rng, ["", "\r\n2,a,,0,0", "\n\""])
+  expect refusal(first + second) == "line 5: this row repeats the headings"
+}
+
+test "a row that lacks any of the headings is a cue" {
+  row = each("cue,a,1,2", "1,lamp,1,2", "cue,lamp,1,1", "lamp,cue,2,0", "cues,lamp,1,2")
+  expect refusal("cue,lamp,1,2\n{row}\n") == "accepted"
 }
