@@ -26,6 +26,7 @@
 12. The new cues are the same with and without `--brief`, and without it no item is left out.
 13. With `--brief`, every item is still listed in the cue where it starts for its lamp.
 14. A cues.csv with no checklist beside it is never replaced or removed.
+15. A row of headings never becomes a cue.
 
 ## Other rules
 - The files are in the formats that README.md gives. A maker's or a desk's profile has to be

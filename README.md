@@ -30,6 +30,10 @@ A UTF-8 CSV file, with a row for each lamp in each cue. It has the columns `cue`
 for each of the lamp's own channels, headed `1`, `2` and so on. Every channel needs a value from 0
 to 255. Other columns, such as a fade time, are copied. All the rows are for one model of lamp.
 
+A later row that has the cells `cue`, `lamp` and every channel's number is refused, since it repeats
+the headings, as in two files that were joined. That holds in any order or case, and with
+surrounding spaces or a byte-order mark.
+
 ## Profiles
 ```xml
 <fixture name="Small Spot" channels="3">
@@ -169,8 +173,8 @@ printed. Their wording, the numbers in them, and that nothing else is printed ar
 
 **The whole show:**
 - The new CSV has one row for each old one, in order, with the same cue, lamp and other labels. Its
-  channels are that row's translation, as whole numbers under their own headings. Every row below
-  the first counts as a cue, even a second row of headings.
+  channels are that row's translation, as whole numbers under their own headings.
+- A row that repeats the headings never becomes a cue.
 - Each note is printed under its row's cue, on a line that names its lamp, unless `--brief` leaves
   it out. A line break in a name can't add a line to the checklist. The order of the checklist's
   cues isn't proved.
@@ -204,6 +208,7 @@ Random shows go from XML and CSV to the text of both new files, which is compare
 model. Their lamps have up to three axes, uneven ranges with gaps, and channels in any order. Some
 have a random hang file.
 - Parsing the XML, reading its names and `rgb` colors, and that valid files are accepted.
+- The message on repeated headings, and its line number.
 - Reading the hang file: its columns, its values, and what's refused.
 - That the command hands each input file's contents to its reader.
 - The wording of each note, and that the checklist has no other items.

@@ -20,9 +20,11 @@ pub fn read(text: Str, channel_count: Size) -> Sheet {
     every heading in result.label_headings { heading.trim().to_int() is none }
   }
 
+  var is_below_headings = false
   {
     var reader = csv.named_reader(text, ',')
     columns = Columns.of(reader.names, channel_count)
+    is_below_headings = true
     var rows = List<Row>()
     spec table = cells_in(text)
     while reader.next() {
@@ -32,16 +34,49 @@ pub fn read(text: Str, channel_count: Size) -> Sheet {
         and not reader.is_exact()
         and columns.fits(reader.names, channel_count)
       invariant every i, row in rows {
-        row.frame.size == channel_count and columns.gives(row, table[i + 1])
+        row.frame.size == channel_count
+          and columns.gives(row, table[i + 1])
+          and not has_headings(table[i + 1], channel_count)
       }
 
+      if is_heading_row(reader.row, channel_count) { fail repeated_headings(reader.line) }
       rows.push(columns.read_row(reader.row, reader.line))
     }
 
     Sheet { label_headings: columns.labels.map(at => reader.names[at]), channel_count, rows }
   } catch csv.ParseError(e) {
+    if is_below_headings and starts_another_file(text, e.line, channel_count) {
+      fail repeated_headings(e.line)
+    }
+
     fail InvalidSheet { reason: "{e}" }
   }
+}
+
+fn repeated_headings(line: Int) -> InvalidSheet {
+  InvalidSheet { reason: "line {line}: this row repeats the headings" }
+}
+
+fn is_heading_row(cells: [Text], channel_count: Size) -> Bool {
+  claim result == has_headings(cells.map(cell => cell.bytes), channel_count)
+
+  has_name(cells, "cue")
+    and has_name(cells, "lamp")
+    and channel_headings(channel_count).all(number => has_name(cells, number))
+}
+
+fn has_name(cells: [Text], name: Str) -> Bool {
+  claim result == has_heading(cells.map(cell => cell.bytes), name)
+
+  cells.any(cell => cell.trim().trim_prefix("\u{feff}").trim().equals_no_case_ascii(name))
+}
+
+// A second file's headings aren't a valid row of the first if they have more or fewer cells, or a
+// quote after their byte-order mark. So they're read again by themselves.
+fn starts_another_file(text: Str, line: Size, channel_count: Size) -> Bool {
+  rest = text.split('\n').list()[line - 1..].join("\n")
+  var reader = csv.reader(rest, ',')
+  (reader.next() catch _ { false }) and is_heading_row(reader.row, channel_count)
 }
 
 type Cells = List<List<u8>>

@@ -72,3 +72,13 @@ test "a row that lacks any of the headings is a cue" {
   row = each("cue,a,1,2", "1,lamp,1,2", "cue,lamp,1,1", "lamp,cue,2,0", "cues,lamp,1,2")
   expect refusal("cue,lamp,1,2\n{row}\n") == "accepted"
 }
+
+test "other invalid CSV isn't taken for repeated headings" {
+  (text, error) = each(
+    ("cue,lamp,1,2,2\n", csv.ParseError { line: 1, kind: :duplicate_column }),
+    ("\n\ncue,lamp,1,2,2\n", csv.ParseError { line: 3, kind: :duplicate_column }),
+    ("cue,lamp,1,2\ncue,lamp,1\n", csv.ParseError { line: 2, kind: :wrong_cell_count }),
+    ("cue,lamp,1,2\n\"cue,lamp,1,2\n", csv.ParseError { line: 2, kind: :unclosed_quote }),
+  )
+  expect refusal(text) == "{error}"
+}
