@@ -110,3 +110,18 @@ test "behind the flags, only a dimmer that fades to 0 goes out" {
   )
   expect frame_for(house_par(), wash(control), [0, 0, 0]) == [u8(value), 255, 255, 255]
 }
+
+const white = "<effect name='white' from='0' to='255' start='0' end='100'/>"
+
+// A lamp with red, green and blue emitters, and then these controls.
+fn par(others: [Str]) -> Profile {
+  emitters = ["red", "green", "blue"].map(tag => "<{tag} from='0' to='255' start='0' end='100'/>")
+  lamp(emitters.map(ranges => ranges[..]) + others)
+}
+
+test "white goes out with the primaries, where the show's dimmer or shutter is out" {
+  (level, gate) = each((0, 100), (10, 100), (230, 100), (199, 0), (199, 230))
+  frame = [u8(255), 255, 255, 255, u8(level), u8(gate)]
+  translation = translate(par([white, scanner, shutter]), par([white]), frame)
+  expect translation.frame == [0, 0, 0, 0] and translation.notes.all(note => note == reset)
+}
