@@ -88,12 +88,36 @@ spec fn has_level_between(control: Control) -> Bool {
   }
 }
 
+// An effect may be an emitter, which the show's dimmer or shutter stopped and primaries don't.
+pub spec fn has_emitters_out(substitute: Profile, wanted: Look, shown: Look) -> Bool {
+  if is_shut_or_dimmed_out(wanted) and is_lit_but_for_primaries(shown) {
+    every i, control in substitute.controls {
+      if control.can_stop_effects() { shown.has_no_effect_on(i) }
+    }
+  }
+}
+
+spec fn is_shut_or_dimmed_out(look: Look) -> Bool {
+  any reading in look.readings {
+    reading.meaning is :closed or (reading.meaning is :brightness and reading.amount == 0)
+  }
+}
+
+spec fn is_lit_but_for_primaries(look: Look) -> Bool {
+  not is_shut_or_dimmed_out(look) and any primary: Primary {
+    every reading in look.readings {
+      if reading.meaning is :color(filter) { filter.passes(primary) > 0 }
+    }
+  }
+}
+
 // Where two things need the same control, the later step wins, so the most important come last.
 pub fn encode(substitute: Profile, wanted: Look) -> Encoded {
   claim if succeeds { shows(substitute, result.frame, result.look) }
   claim if succeeds and wanted.is_dark() { result.look.is_dark() }
   claim if succeeds and wanted.is_dark() { has_each_dimmer_out(substitute, result.look) }
   claim if succeeds { is_backed_by_dimmer(substitute, wanted, result.look) }
+  claim if succeeds { has_emitters_out(substitute, wanted, result.look) }
   claim if succeeds { has_only_asked_hazards(result.look, wanted) }
   claim if succeeds { is_aimed(substitute, wanted, result.look) }
   claim if not wanted.is_dark() or has_blackout(substitute) { succeeds }

@@ -147,6 +147,10 @@ pub spec fn Look.is_stopped_by(self, control: Int) -> Bool {
     and (own.meaning is :closed or (own.meaning is :brightness and own.amount == 0))
 }
 
+pub spec fn Look.has_no_effect_on(self, control: Int) -> Bool {
+  @readings.get(control) is some(own) and (own.meaning is not :effect(_) or own.amount == 0)
+}
+
 // Whether the lamp neither strobes nor resets.
 pub spec fn Look.is_steady(self) -> Bool {
   @readings.all(reading => not reading.meaning.is_hazard())

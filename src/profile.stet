@@ -33,6 +33,16 @@ pub spec fn Control.dims_to_zero(self) -> Bool {
 
 pub spec fn Control.can_stop_light(self) -> Bool { @dims_to_zero() or @offers(:closed) }
 
+pub spec fn Control.can_stop_effects(self) -> Bool {
+  any range in @ranges {
+    if range.meaning is :effect(_) {
+      range.start == 0 or range.end == 0
+    } else {
+      not range.meaning.is_hazard()
+    }
+  }
+}
+
 pub fn Control.has_ordered_ranges(self) -> Bool {
   every i in 0..@ranges.size {
     every j in 0..i { @ranges[j].last < @ranges[i].first }

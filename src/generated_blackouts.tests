@@ -1,0 +1,78 @@
+// Blacks out random substitutes, and judges how they go dark with the model in model_lamps.tests.
+import random { Rng }
+import ./lamps { lamp }
+import ./model_lamps { Knob, Lamp, Span, Stage, lamp_of, pick, primaries, random_knob, random_span }
+import ./profile { Profile }
+import ./profile_xml
+import ./translation { translate }
+
+// The original's values. Each is a percentage, but for the shutter, which is closed at 0.
+data Cue { dimmer: u8 = 100, shutter: u8 = 1, color: u8 = 100, white: u8 = 0, amber: u8 = 0 }
+
+const emitters: List<Text> = ["white", "amber"]
+
+fn original() -> Profile {
+  tags = primaries + emitters.map(name => "effect name='{name}'") + ["brightness"]
+  levels = tags.map(tag => "<{tag} from='0' to='100' start='0' end='100'/>")
+  lamp(levels.map(ranges => ranges[..]) + ["<closed from='0' to='0'/><open from='1' to='1'/>"])
+}
+
+fn frame_for(substitute: Lamp, cue: Cue) -> List<u8> {
+  frame = [cue.color, cue.color, cue.color, cue.white, cue.amber, cue.dimmer, cue.shutter]
+  translate(original(), profile_xml.read(substitute.xml()), frame).frame
+}
+
+fn blackouts_of(lit: Cue) -> List<Cue> {
+  [Cue { ..lit, dimmer: 0 }, Cue { ..lit, shutter: 0 }, Cue { ..lit, color: 0 }]
+}
+
+fn stage_of(substitute: Lamp, frame: [u8]) -> Stage {
+  substitute.stage(frame) else panic("a value is in none of the lamp's ranges")
+}
+
+// A control with this span, and up to two more of the other kinds.
+fn knob_with(edit rng: Rng, span: Span, others: [Text]) -> Knob {
+  var spans: List<Span> = [span]
+  for _ in 0..rng.below(3) {
+    tag = pick(edit rng, others)
+    spans.push(random_span(edit rng, tag))
+  }
+
+  random_knob(edit rng, spans)
+}
+
+fn is_off(span: Span, amount: F64) -> Bool {
+  span.tag is not "strobe" | "reset" and (span.tag != "effect" or amount == 0.0)
+}
+
+test "effects go off just where only the primaries stand in for a dimmer or a shutter" (seed: u64) {
+  var rng = random.new(seed)
+  var knobs = primaries.map(tag => Knob { spans: [Span { tag, scale: (0.0, 100.0), last: 255 }] })
+  for tag in ["brightness", "closed"] {
+    span = random_span(edit rng, tag)
+    if rng.below(3) == 0 { knobs.push(knob_with(edit rng, span, ["open"])) }
+  }
+
+  for name in emitters {
+    span = Span { ..random_span(edit rng, "effect"), name }
+    knobs.push(knob_with(edit rng, span, ["open", "effect", "angle", "strobe", "reset"]))
+  }
+
+  to = lamp_of(edit rng, knobs)
+  lit = Cue { white: u8(rng.below(101)), amber: 100 }
+  kept = frame_for(to, lit)
+  for cue in blackouts_of(lit) {
+    frame = frame_for(to, cue)
+    after = stage_of(to, frame)
+    expect after.level() == 0.0
+
+    is_due = cue.color > 0 and not after.is_shut and after.dimmer > 0.0
+    for knob in to.knobs.filter(own => own.has("effect")) {
+      if is_due and knob.spans.any(span => is_off(span, min(span.ends().0, span.ends().1))) {
+        expect knob.setting(frame) is some((span, amount)) and is_off(span, amount)
+      } else {
+        expect knob.setting(frame) == knob.setting(kept)
+      }
+    }
+  }
+}
