@@ -54,6 +54,10 @@
   becomes dark is always listed.
 - A dark lamp still gets its angles, color and effects, ready for the next cue, but no strobe. Only
   its resets and its angles that are out of reach are listed, and not a missed one that's in reach.
+- The exception is where the original's dimmer counts as 0 or its shutter as closed, and the
+  substitute would be lit but for its primaries. There each of its effects goes off, to whichever
+  range of its control does the least. One that has no off, or only a strobe or a reset, stays as
+  the show has it.
 - An axis that the substitute lacks is out of reach in every cue. One that only the substitute has
   rests in the middle of its travel, or on an open or idle range if it has one, and is listed once.
 - The shutter closes where the original's does, or where the dimmer can't make the lamp dark.

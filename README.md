@@ -135,7 +135,10 @@ still listed in every cue, since the rules in NOTES.md promise them there:
   set such channels to snap.
 - **White emitters.** A profile describes color by red, green and blue alone, and has no white or
   amber emitter. A lamp that's lit only by one of those counts as dark, and comes out dark with no
-  note.
+  note. You can write such an emitter as an effect, but primaries don't dim it in a lit cue. Where
+  the original's dimmer counts as 0 or its shutter as closed, and only its primaries make the
+  substitute dark, each of the substitute's effects goes off too, if it can. Other dark cues keep
+  their effects.
 
 ## What's proved
 The rules go by what the profiles say. *Dark* means that a closed shutter, a dimmer at 0 or the
@@ -161,6 +164,9 @@ printed. Their wording, the numbers in them, and that nothing else is printed ar
   closed, unless that control can do neither.
 - Where the original's colors stop all its light, the substitute's dimmer is at 0% or closed too, if
   it's one that fades to 0.
+- Where the original's dimmer counts as 0 or its shutter as closed, and the substitute would be lit
+  but for its primaries, no effect is left on. That's proved of each control that has an effect
+  whose scale starts or ends at 0, or any range but an effect, a strobe or a reset.
 - Every angle beyond the substitute's reach gets a note, and so does every reset.
 - A lit lamp stays lit, or gets a note. Each of its angles is reproduced within 0.5°, and each
   effect and strobe within 5%, or gets a note. An effect that it gains gets a note too. If two

@@ -125,3 +125,35 @@ test "white goes out with the primaries, where the show's dimmer or shutter is o
   translation = translate(par([white, scanner, shutter]), par([white]), frame)
   expect translation.frame == [0, 0, 0, 0] and translation.notes.all(note => note == reset)
 }
+
+test "any other dark cue keeps its effects, and a lit one doesn't dim them" {
+  original = par([white, dimmer])
+  expect frame_for(original, par([white]), [0, 0, 0, 255, 255]) == [0, 0, 0, 255]
+  expect frame_for(original, par([white]), [255, 255, 255, 255, 51]) == [51, 51, 51, 255]
+
+  blank = "<color name='blank' rgb='#000000' from='0' to='0'/>"
+  substitute = par([white, each(dimmer, switch, shut_glow, blank)])
+  expect frame_for(original, substitute, [255, 255, 255, 255, 0])[3..] == [255, 0]
+}
+
+test "an effect goes off by whatever its control has, except a strobe or a reset" {
+  on = "<effect name='white' from='10' to='255' start='5' end='100'/>"
+  (others, value) = each(
+    ("<closed from='0' to='0'/><idle from='1' to='1'/>", 1),
+    ("<color name='red' rgb='#ff0000' from='2' to='2'/>", 2),
+    ("<effect name='spin' from='0' to='6' start='-9' end='9'/>", 3),
+    ("<closed from='0' to='0'/>", 0),
+    ("<reset from='0' to='0'/><strobe from='1' to='2' start='1' end='2'/>", 255),
+  )
+  expect frame_for(lamp([white, dimmer]), par([on + others]), [255, 0]) == [0, 0, 0, u8(value)]
+}
+
+test "an effect on a primary's control doesn't take that off 0" {
+  red = "<red from='0' to='9' start='0' end='100'/>"
+  green = "<green from='0' to='9' start='0' end='100'/>"
+  blue = """
+    <open from='0' to='0'/><blue from='1' to='9' start='0' end='100'/>
+    <effect name='white' from='10' to='255' start='0' end='100'/>
+    """
+  expect frame_for(lamp([white, dimmer]), lamp([red, green, blue]), [255, 0]) == [0, 0, 1]
+}

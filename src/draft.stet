@@ -1,5 +1,5 @@
 // A frame in the making. It's only changed by asking for a meaning, and always knows its own look.
-import ./look { Look, Reading, dimmed_out, fraction, reading_of, shows }
+import ./look { Look, Reading, fraction, reading_of, shows }
 import ./profile { Control, Profile }
 import ./range { Amount, Meaning, Range, distance }
 
@@ -37,10 +37,10 @@ fn resting_setting(control: Control) -> Setting {
 
   range = control.ranges
       .filter(range => not range.meaning.is_hazard())
-      .min_by(range => intrusion(Setting.of(range, resting_value(range)).reading))
+      .min_by(range => intrusion(resting_in(range).reading))
     else panic("a profile gives each control a safe range")
   if range.meaning is :angle(_) { return middle_setting(control, range) }
-  Setting.of(range, resting_value(range))
+  resting_in(range)
 }
 
 // The middle of the control's travel on this range's axis, which may span several ranges.
@@ -62,12 +62,14 @@ fn middle_setting(control: Control, some_range: Range) -> Setting {
   Setting.of(range, range.value_for(middle))
 }
 
-fn resting_value(range: Range) -> u16 {
-  match range.meaning {
+fn resting_in(range: Range) -> Setting {
+  value = match range.meaning {
     :brightness | :primary(_) => range.value_for(100)
     :effect(_) => range.value_for(0)
     :clear | :closed | :angle(_) | :color(_) | :strobe | :reset => range.usual_value()
   }
+
+  Setting.of(range, value)
 }
 
 // How much a reading does to a steady white beam. It's 0 if it does nothing.
@@ -205,12 +207,31 @@ pub fn Draft.stop_light(edit self, index: Size) {
   claim @look == old @look or @look.is_stopped_by(index)
   claim every i in 0..@values.size { i == index or @look.readings[i] == (old @look).readings[i] }
 
-  own = @look.readings[index]
-  if own.meaning is :closed or own == dimmed_out { return }
+  if @look.readings[index].stops_light() { return }
   ranges = @profile.controls[index].ranges
   zero = ranges.first_where(range => range.dims_to_zero())
   range = zero else ranges.first_where(range => range.meaning is :closed) else return
   Setting { value, reading } = Setting.of(range, range.value_for(0))
+  @apply(Choice { control: index, value, reading })
+}
+
+// Takes this control off its effect if it can, to wherever it does the least.
+pub fn Draft.stop_effect(edit self, index: Size) {
+  proved require index < @profile.controls.size
+  claim @profile == old @profile
+  claim if (old @look).is_steady() { @look.is_steady() }
+  claim if @profile.controls[index].can_stop_effects() { @look.has_no_effect_on(index) }
+  claim @look == old @look or (old @look).readings[index].meaning is :effect(_)
+  claim every i in 0..@values.size { i == index or @look.readings[i] == (old @look).readings[i] }
+
+  if not @look.readings[index].is_effect_on() { return }
+  range = @profile.controls[index].ranges
+      .filter(
+        range => not range.meaning.is_hazard() and not resting_in(range).reading.is_effect_on()
+      )
+      .min_by(range => intrusion(resting_in(range).reading))
+    else return
+  Setting { value, reading } = resting_in(range)
   @apply(Choice { control: index, value, reading })
 }
 

@@ -135,6 +135,7 @@ pub fn encode(substitute: Profile, wanted: Look) -> Encoded {
   if wanted.is_dark() {
     black_out(edit draft, wanted)
     take_dimmers_out(edit draft, wanted)
+    take_effects_out(edit draft, wanted)
   } else {
     set_strobes(edit draft, wanted)
   }
@@ -381,4 +382,20 @@ fn fades_to_zero(control: Control) -> Bool {
       range.last - range.first == 1 and range.dims_to_zero() and max(range.start, range.end) == 100
     is_dimming(range) and not is_off_and_full
   })
+}
+
+// A profile can't say which effects shine, so they all go off where primaries have to do the work
+// of the show's dimmer or shutter.
+fn take_effects_out(edit draft: Draft, wanted: Look) {
+  claim stays_steady(old draft, draft)
+  claim every i, own in (old draft).look.readings {
+    own.meaning is :effect(_) or draft.look.readings.get(i) == own
+  }
+
+  claim has_emitters_out(draft.profile, wanted, draft.look)
+
+  if wanted.readings.any(reading => reading.stops_light())
+      and not draft.look.is_dark_without_primaries() {
+    for index in 0..draft.profile.controls.size { draft.stop_effect(index) }
+  }
 }

@@ -104,6 +104,11 @@ pub fn decode(profile: Profile, frame: [u8]) -> Look {
   Look { readings }
 }
 
+// Whether it's closed, or a dimmer at 0%.
+pub fn Reading.stops_light(self) -> Bool { @meaning is :closed or self == dimmed_out }
+
+pub fn Reading.is_effect_on(self) -> Bool { @meaning is :effect(_) and @amount != 0 }
+
 pub fn Reading.blocks(self, primary: Primary) -> Bool {
   match @meaning {
     :closed => true
@@ -138,6 +143,13 @@ pub fn Look.is_dark(self) -> Bool {
 pub fn Look.is_dark_by_color(self) -> Bool {
   Primary.all.all(primary => @readings.any(reading => {
     reading.meaning is :primary(_) | :color(_) and reading.blocks(primary)
+  }))
+}
+
+// Whether it would be dark with its primaries at full.
+pub fn Look.is_dark_without_primaries(self) -> Bool {
+  Primary.all.all(primary => @readings.any(reading => {
+    reading.meaning is not :primary(_) and reading.blocks(primary)
   }))
 }
 

@@ -56,8 +56,9 @@ pub fn compare(substitute: Profile, wanted: Look, shown: Look) -> List<Note> {
   }
 
   for reading in shown.readings {
-    is_effect_on = reading.meaning is :effect(_) and reading.amount != 0
-    if is_effect_on and not is_on(reading.meaning, wanted) { notes.push(:unwanted(reading)) }
+    if reading.is_effect_on() and not is_on(reading.meaning, wanted) {
+      notes.push(:unwanted(reading))
+    }
   }
 
   notes
