@@ -157,3 +157,22 @@ test "an effect on a primary's control doesn't take that off 0" {
     """
   expect frame_for(lamp([white, dimmer]), lamp([red, green, blue]), [255, 0]) == [0, 0, 1]
 }
+
+const gobos = """
+  <open from='0' to='9'/><effect name='leaves' from='10' to='19'/><closed from='20' to='255'/>
+  """
+
+test "the shutter closes, and not a wheel or a dimmer that's listed before it" {
+  spot = lamp([gobos, dimmer, shutter])
+  translation = translate(spot, spot, [15, 255, 0])
+  expect translation.frame == [14, 255, 0] and translation.notes == []
+
+  both = lamp([scanner, shutter])
+  expect frame_for(both, both, [199, 0]) == [199, 0]
+}
+
+test "with no plain shutter, a dimmer's control closes before a wheel" {
+  spot = lamp([gobos, dimmer, shutter])
+  expect frame_for(spot, lamp([gobos, scanner]), [15, 255, 0]) == [14, 0]
+  expect frame_for(spot, lamp([gobos, dimmer]), [15, 255, 0]) == [137, 255]
+}
