@@ -88,6 +88,20 @@ spec fn has_level_between(control: Control) -> Bool {
   }
 }
 
+pub spec fn follows_shutter(substitute: Profile, wanted: Look, shown: Look) -> Bool {
+  if wanted.readings.any(reading => reading.meaning is :closed) {
+    has_no_open_shutter(substitute, shown)
+  }
+}
+
+spec fn has_no_open_shutter(substitute: Profile, shown: Look) -> Bool {
+  if substitute.offers(:closed) {
+    any i, control in substitute.controls {
+      substitute.is_shutter(control) and shown.is_closed_by(i)
+    }
+  }
+}
+
 // An effect may be an emitter, which the show's dimmer or shutter stopped and primaries don't.
 pub spec fn has_emitters_out(substitute: Profile, wanted: Look, shown: Look) -> Bool {
   if is_shut_or_dimmed_out(wanted) and is_lit_but_for_primaries(shown) {
@@ -117,6 +131,7 @@ pub fn encode(substitute: Profile, wanted: Look) -> Encoded {
   claim if succeeds and wanted.is_dark() { result.look.is_dark() }
   claim if succeeds and wanted.is_dark() { has_each_dimmer_out(substitute, result.look) }
   claim if succeeds { is_backed_by_dimmer(substitute, wanted, result.look) }
+  claim if succeeds { follows_shutter(substitute, wanted, result.look) }
   claim if succeeds { has_emitters_out(substitute, wanted, result.look) }
   claim if succeeds { has_only_asked_hazards(result.look, wanted) }
   claim if succeeds { is_aimed(substitute, wanted, result.look) }

@@ -76,3 +76,46 @@ test "effects go off just where only the primaries stand in for a dimmer or a sh
     }
   }
 }
+
+fn shutter_of(substitute: Lamp) -> Knob? {
+  closing = substitute.knobs.filter(knob => knob.has("closed")).sorted_by(knob => knob.coarse)
+  jobs = primaries + ["brightness", "angle", "color", "effect"]
+  plain = closing.filter(knob => not jobs.any(job => knob.has(job)))
+  candidates = plain + closing.filter(knob => knob.has("brightness")) + closing
+  candidates.first()
+}
+
+fn is_closed(knob: Knob, frame: [u8]) -> Bool {
+  knob.setting(frame) is some((span, _)) and span.tag == "closed"
+}
+
+fn closing_knob(edit rng: Rng, job: Span) -> Knob {
+  random_knob(edit rng, [job, Span { tag: "open" }, Span { tag: "closed" }])
+}
+
+test "a blackout by shutter closes the shutter, and moves nothing else" (seed: u64) {
+  var rng = random.new(seed)
+  var jobs: List<Text> = ["idle", "strobe", "reset", "brightness", "angle", "color", "effect"]
+  rng.shuffle(edit jobs)
+  jobs.truncate(1 + rng.below(4))
+  if rng.below(3) == 0 { jobs.extend(primaries) }
+  spans = jobs.map(job => random_span(edit rng, job))
+  knobs = spans.map(span => closing_knob(edit rng, span))
+  to = lamp_of(edit rng, knobs)
+
+  lit = Cue { dimmer: u8(1 + rng.below(100)) }
+  (kept, frame) = (frame_for(to, lit), frame_for(to, Cue { ..lit, shutter: 0 }))
+  for knob in to.knobs {
+    if shutter_of(to) == knob {
+      expect is_closed(knob, frame)
+    } else {
+      expect knob.setting(frame) == knob.setting(kept)
+    }
+  }
+
+  // Whatever made the cue dark, no other control closes in the shutter's place.
+  for cue in blackouts_of(lit) {
+    dark = frame_for(to, cue)
+    expect to.knobs.all(knob => shutter_of(to) == knob or not is_closed(knob, dark))
+  }
+}

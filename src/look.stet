@@ -153,6 +153,10 @@ pub fn Look.is_dark_without_primaries(self) -> Bool {
   }))
 }
 
+pub spec fn Look.is_closed_by(self, control: Int) -> Bool {
+  @readings.get(control) is some(own) and own.meaning is :closed
+}
+
 // Whether this control is closed, or at 0%.
 pub spec fn Look.is_stopped_by(self, control: Int) -> Bool {
   @readings.get(control) is some(own)

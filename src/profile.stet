@@ -156,6 +156,29 @@ pub spec fn Profile.dims_to_zero(self) -> Bool {
   any control in @controls { control.dims_to_zero() }
 }
 
+// Of the controls that could close, the shutter is one with no other job. Failing that it's a
+// dimmer's, and then any other. Ties go to the lowest channel.
+pub spec fn Profile.is_shutter(self, own: Control) -> Bool {
+  own.offers(:closed) and every other in @controls {
+    is_lower = own.coarse <= other.coarse
+    if not other.offers(:closed) {
+      true
+    } else if other.has_no_other_job() {
+      own.has_no_other_job() and is_lower
+    } else if other.offers(:brightness) {
+      own.has_no_other_job() or (own.offers(:brightness) and is_lower)
+    } else {
+      own.has_no_other_job() or own.offers(:brightness) or is_lower
+    }
+  }
+}
+
+spec fn Control.has_no_other_job(self) -> Bool {
+  every range in @ranges {
+    range.meaning is not :brightness | :angle(_) | :primary(_) | :color(_) | :effect(_)
+  }
+}
+
 // Lays out one value for each control as a frame.
 pub fn Profile.pack(self, values: [u16]) -> List<u8> {
   require values.size == @controls.size

@@ -1,7 +1,7 @@
 // Translates one lamp's part in one cue.
 import ./encode {
-  encode, has_blackout, has_each_dimmer_out, has_emitters_out, has_only_asked_hazards, is_aimed,
-  is_backed_by_dimmer,
+  encode, follows_shutter, has_blackout, has_each_dimmer_out, has_emitters_out,
+  has_only_asked_hazards, is_aimed, is_backed_by_dimmer,
 }
 import ./look { Look, asks_for, decode, shows }
 import ./mount { Pose, is_posed }
@@ -31,6 +31,7 @@ pub fn translate(
   claim if succeeds and resets_dimmer_or_shutter(original, frame) { result.shown.is_dark() }
   claim if succeeds and result.wanted.is_dark() { has_each_dimmer_out(substitute, result.shown) }
   claim if succeeds { is_backed_by_dimmer(substitute, result.wanted, result.shown) }
+  claim if succeeds { follows_shutter(substitute, result.wanted, result.shown) }
   claim if succeeds { has_emitters_out(substitute, result.wanted, result.shown) }
   claim if succeeds { has_only_asked_hazards(result.shown, result.wanted) }
   claim if succeeds { is_aimed(substitute, result.wanted, result.shown) }
