@@ -63,6 +63,7 @@
 - The shutter closes where the original's does, or where the dimmer can't make the lamp dark.
   Failing those, the primaries go to 0, and last a black slot goes in. Two colored filters are never
   crossed to make a blackout.
+- A tie between two shutters goes by each control's `channel`, and never by its `fine` one.
 - In a dark cue, each of several controls for brightness, even a switch, goes to 0%, or closes if it
   has no 0%. One that's already closed stays so. One that can't stop the light doesn't go to its
   lowest, so it usually rests at full. In a lit cue, one of them takes the level and the others rest

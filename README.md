@@ -71,6 +71,10 @@ In the original, a control that has a `closed` range counts as closed while it's
 that has a `brightness` range counts as dimmed to 0 while it's on a `reset` or a `closed` range. One
 that has both counts as both. A reset on any other control leaves the light as it is.
 
+Where several of the substitute's controls have a `closed` range, its *shutter* is one with no
+brightness, angle, primary, color or effect. Failing that it's a dimmer's control, and then any
+other. Ties go to the lowest `channel`, whatever the profile's order.
+
 ## How the lamps hang
 If they don't hang as the show's did, add `--hang FILE`, a UTF-8 CSV with a row for each lamp:
 
@@ -164,6 +168,7 @@ printed. Their wording, the numbers in them, and that nothing else is printed ar
   closed, unless that control can do neither.
 - Where the original's colors stop all its light, the substitute's dimmer is at 0% or closed too, if
   it's one that fades to 0.
+- Where the original's shutter counts as closed, the substitute's shutter is closed, if it has one.
 - Where the original's dimmer counts as 0 or its shutter as closed, and the substitute would be lit
   but for its primaries, no effect is left on. That's proved of each control that has an effect
   whose scale starts or ends at 0, or any range but an effect, a strobe or a reset.

@@ -162,10 +162,9 @@ pub fn Draft.apply(edit self, choice: Choice) {
 // Gets as near as the lamp can, which is no change if it has nothing with this meaning. If the
 // control was already doing something else, that's lost.
 pub fn Draft.aim(edit self, meaning: Meaning, amount: Amount) {
-  proved require not meaning.is_hazard()
+  proved require not meaning.is_hazard() and meaning is not :closed
   claim @profile == old @profile
   claim if (old @look).is_steady() { @look.is_steady() }
-  claim if meaning is :closed and @profile.offers(:closed) { @look.is_dark() }
   claim if meaning is :brightness and amount == 0 and @profile.dims_to_zero() { @look.is_dark() }
   claim if meaning is :color(filter) and filter.is_black() and @profile.offers(meaning) {
     @look.is_dark()
@@ -196,6 +195,28 @@ pub fn Draft.aim_level(edit self, meaning: Meaning, level: Amount) {
   if distance(choice.reading.amount, level) <= distance(100, level) { return }
   open = choices(@profile, :clear, 0).filter(other => other.control == choice.control)
   if open.first() is some(first) { @apply(first) }
+}
+
+// It's no change if the lamp has no shutter.
+pub fn Draft.close_shutter(edit self) {
+  claim @profile == old @profile
+  claim has_no_open_shutter(@profile, @look)
+  claim every i, control in @profile.controls {
+    @look.readings[i] == (old @look).readings[i]
+      or (control.offers(:closed) and @look.is_closed_by(i))
+  }
+
+  index = @profile.shutter() else return
+  range = @profile.controls[index].ranges.first_where(range => range.meaning is :closed)
+    else panic("a shutter can close")
+  Setting { value, reading } = resting_in(range)
+  @apply(Choice { control: index, value, reading })
+}
+
+pub spec fn has_no_open_shutter(profile: Profile, look: Look) -> Bool {
+  if profile.offers(:closed) {
+    any i, control in profile.controls { profile.is_shutter(control) and look.is_closed_by(i) }
+  }
 }
 
 // Has this one control stop all the light if it can, by 0% or else by closing. One that already

@@ -1,5 +1,5 @@
 // Chooses the substitute's values for a look.
-import ./draft { Draft, choices, intrusion, is_nearest, nearest }
+import ./draft { Draft, choices, has_no_open_shutter, intrusion, is_nearest, nearest }
 import ./look { Look, Reading, percent, shows }
 import ./profile { Control, Profile }
 import ./range { Filter, Meaning, Primary, Range, distance }
@@ -91,14 +91,6 @@ spec fn has_level_between(control: Control) -> Bool {
 pub spec fn follows_shutter(substitute: Profile, wanted: Look, shown: Look) -> Bool {
   if wanted.readings.any(reading => reading.meaning is :closed) {
     has_no_open_shutter(substitute, shown)
-  }
-}
-
-spec fn has_no_open_shutter(substitute: Profile, shown: Look) -> Bool {
-  if substitute.offers(:closed) {
-    any i, control in substitute.controls {
-      substitute.is_shutter(control) and shown.is_closed_by(i)
-    }
   }
 }
 
@@ -345,9 +337,9 @@ fn black_out(edit draft: Draft, wanted: Look) {
   claim if succeeds { draft.look.is_dark() }
   claim if has_blackout(draft.profile) { succeeds }
 
-  if wanted.readings.any(reading => reading.meaning is :closed) { draft.aim(:closed, 0) }
+  if wanted.readings.any(reading => reading.meaning is :closed) { draft.close_shutter() }
   if not draft.look.is_dark() { draft.aim(:brightness, 0) }
-  if not draft.look.is_dark() { draft.aim(:closed, 0) }
+  if not draft.look.is_dark() { draft.close_shutter() }
   if draft.look.is_dark() { return }
 
   for primary in Primary.all { draft.aim(:primary(primary), 0) }

@@ -156,6 +156,22 @@ pub spec fn Profile.dims_to_zero(self) -> Bool {
   any control in @controls { control.dims_to_zero() }
 }
 
+// The position of the control that closes the lamp.
+pub fn Profile.shutter(self) -> Size? {
+  claim (result is not none) == @offers(:closed)
+  claim if result is some(index) { index < @controls.size and @is_shutter(@controls[index]) }
+
+  index = try @controls.find_min_by(control => (control.rank_as_shutter(), control.coarse))
+  if @controls[index].offers(:closed) { index } else { none }
+}
+
+// The lowest is the best.
+fn Control.rank_as_shutter(self) -> Int {
+  if not @offers(:closed) { return 3 }
+  if @ranges.all(range => range.meaning is :closed | :clear | :strobe | :reset) { return 0 }
+  if @offers(:brightness) { 1 } else { 2 }
+}
+
 // Of the controls that could close, the shutter is one with no other job. Failing that it's a
 // dimmer's, and then any other. Ties go to the lowest channel.
 pub spec fn Profile.is_shutter(self, own: Control) -> Bool {
