@@ -71,14 +71,14 @@ test "a reset on another control, or an idle dimmer or shutter, is still lit" {
   expect frame_for(original, lamp([dimmer, shutter]), [10, each(u8(0), 1)]) == [255, 109]
 }
 
-// A lamp with this control, and then cyan, magenta and yellow flags.
-fn wash(first: Str) -> Profile {
+// A lamp with these controls, and then cyan, magenta and yellow flags.
+fn wash(others: [Str]) -> Profile {
   flags = ["red", "green", "blue"].map(tag => "<{tag} from='0' to='255' start='100' end='0'/>")
-  lamp([first, flags[0], flags[1], flags[2]])
+  lamp(others + flags.map(ranges => ranges[..]))
 }
 
 test "a blackout by red, green and blue takes the dimmer down behind the flags" {
-  translation = translate(house_par(), wash(dimmer), [0, 0, 0])
+  translation = translate(house_par(), wash([dimmer]), [0, 0, 0])
   expect translation.frame == [0, 255, 255, 255] and translation.notes == []
 
   // The dimmer, the shutter, which stays open, and the flags.
@@ -94,7 +94,7 @@ test "so does a black slot, or two filters with no color in common" {
   ])
 
   frame = each([u8(51), 1, 0], [u8(51), 0, 1])
-  expect frame_for(wheels, wash(dimmer), frame) == [0, 255, 255, 255]
+  expect frame_for(wheels, wash([dimmer]), frame) == [0, 255, 255, 255]
 }
 
 test "behind the flags, only a dimmer that fades to 0 goes out" {
@@ -108,7 +108,7 @@ test "behind the flags, only a dimmer that fades to 0 goes out" {
     (glow, 255),
     (shut_glow, 255),
   )
-  expect frame_for(house_par(), wash(control), [0, 0, 0]) == [u8(value), 255, 255, 255]
+  expect frame_for(house_par(), wash([control]), [0, 0, 0]) == [u8(value), 255, 255, 255]
 }
 
 const white = "<effect name='white' from='0' to='255' start='0' end='100'/>"
@@ -175,4 +175,21 @@ test "with no plain shutter, a dimmer's control closes before a wheel" {
   spot = lamp([gobos, dimmer, shutter])
   expect frame_for(spot, lamp([gobos, scanner]), [15, 255, 0]) == [14, 0]
   expect frame_for(spot, lamp([gobos, dimmer]), [15, 255, 0]) == [137, 255]
+}
+
+test "the shutter closes behind the flags, unless a dimmer is out" {
+  translation = translate(lamp([dimmer]), wash([shutter]), [0])
+  expect translation.frame == [0, 255, 255, 255] and translation.notes == []
+  expect frame_for(house_par(), wash([shutter, glow]), [0, 0, 0]) == [0, 255, 255, 255, 255]
+  expect frame_for(house_par(), wash([shutter, switch]), [0, 0, 0]) == [0, 1, 255, 255, 255]
+
+  expect frame_for(house_par(), wash([shutter, dimmer]), [0, 0, 0]) == [109, 0, 255, 255, 255]
+  expect frame_for(lamp([dimmer]), wash([shutter, switch]), [0]) == [109, 0, 255, 255, 255]
+  expect frame_for(lamp([dimmer]), wash([shutter]), [1]) == [109, 254, 254, 254]
+}
+
+test "a lamp whose primaries all rise fades to black with its shutter open" {
+  spot = lamp([dimmer, shutter])
+  expect frame_for(spot, par([shutter]), [0, 100]) == [0, 0, 0, 109]
+  expect frame_for(spot, par([shutter]), [0, 0]) == [0, 0, 0, 0]
 }
