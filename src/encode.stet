@@ -94,6 +94,15 @@ pub spec fn follows_shutter(substitute: Profile, wanted: Look, shown: Look) -> B
   }
 }
 
+// A blackout is never left to flags that a shutter could back up.
+pub spec fn has_flags_backed(substitute: Profile, shown: Look) -> Bool {
+  if substitute.has_falling_primary() {
+    has_no_open_shutter(substitute, shown) or any i, control in substitute.controls {
+      control.offers(:brightness) and shown.is_stopped_by(i)
+    }
+  }
+}
+
 // An effect may be an emitter, which the show's dimmer or shutter stopped and primaries don't.
 pub spec fn has_emitters_out(substitute: Profile, wanted: Look, shown: Look) -> Bool {
   if is_shut_or_dimmed_out(wanted) and is_lit_but_for_primaries(shown) {
@@ -122,6 +131,7 @@ pub fn encode(substitute: Profile, wanted: Look) -> Encoded {
   claim if succeeds { shows(substitute, result.frame, result.look) }
   claim if succeeds and wanted.is_dark() { result.look.is_dark() }
   claim if succeeds and wanted.is_dark() { has_each_dimmer_out(substitute, result.look) }
+  claim if succeeds and wanted.is_dark() { has_flags_backed(substitute, result.look) }
   claim if succeeds { is_backed_by_dimmer(substitute, wanted, result.look) }
   claim if succeeds { follows_shutter(substitute, wanted, result.look) }
   claim if succeeds { has_emitters_out(substitute, wanted, result.look) }

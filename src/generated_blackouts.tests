@@ -119,3 +119,47 @@ test "a blackout by shutter closes the shutter, and moves nothing else" (seed: u
     expect to.knobs.all(knob => shutter_of(to) == knob or not is_closed(knob, dark))
   }
 }
+
+// The same lamp, with each primary running from 0% up to 100%.
+fn with_emitters(take substitute: Lamp) -> Lamp {
+  for edit knob in substitute.knobs {
+    for edit span in knob.spans {
+      if primaries.has(span.tag) { span.scale = (0.0, 100.0) }
+    }
+  }
+
+  substitute
+}
+
+fn reading_of(knob: Knob, frame: [u8]) -> (Int, F64)? {
+  knob.setting(frame).map(((span, amount)) => (span.first, amount))
+}
+
+test "flags go dark as emitters do, except that the shutter closes if no dimmer is out" (
+  seed: u64,
+) {
+  var rng = random.new(seed), knobs = List<Knob>()
+  for tag in primaries {
+    scale = pick(edit rng, [(0.0, 100.0), (100.0, 0.0)])
+    knobs.push(Knob { spans: [Span { tag, scale, last: 255 }] })
+  }
+
+  has_flag = knobs.any(knob => knob.spans[0].ends().1 == 0.0)
+  for tag in ["brightness", "brightness", "open", "color", "angle"] {
+    span = random_span(edit rng, tag)
+    if rng.below(2) == 0 { knobs.push(knob_with(edit rng, span, ["open", "closed"])) }
+  }
+
+  to = lamp_of(edit rng, knobs)
+  twin = with_emitters(to)
+  for cue in blackouts_of(Cue {}) {
+    (frame, kept) = (frame_for(to, cue), frame_for(twin, cue))
+    for i, knob in to.knobs {
+      if has_flag and stage_of(twin, kept).dimmer > 0.0 and shutter_of(to) == knob {
+        expect is_closed(knob, frame)
+      } else {
+        expect reading_of(knob, frame) == reading_of(twin.knobs[i], kept)
+      }
+    }
+  }
+}

@@ -156,6 +156,12 @@ pub spec fn Profile.dims_to_zero(self) -> Bool {
   any control in @controls { control.dims_to_zero() }
 }
 
+pub spec fn Profile.has_falling_primary(self) -> Bool {
+  any control in @controls {
+    any range in control.ranges { range.meaning is :primary(_) and range.start > range.end }
+  }
+}
+
 // The position of the control that closes the lamp.
 pub fn Profile.shutter(self) -> Size? {
   claim (result is not none) == @offers(:closed)

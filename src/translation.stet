@@ -1,6 +1,6 @@
 // Translates one lamp's part in one cue.
 import ./encode {
-  encode, follows_shutter, has_blackout, has_each_dimmer_out, has_emitters_out,
+  encode, follows_shutter, has_blackout, has_each_dimmer_out, has_emitters_out, has_flags_backed,
   has_only_asked_hazards, is_aimed, is_backed_by_dimmer,
 }
 import ./look { Look, asks_for, decode, shows }
@@ -30,6 +30,7 @@ pub fn translate(
   claim if succeeds and result.wanted.is_dark() { result.shown.is_dark() }
   claim if succeeds and resets_dimmer_or_shutter(original, frame) { result.shown.is_dark() }
   claim if succeeds and result.wanted.is_dark() { has_each_dimmer_out(substitute, result.shown) }
+  claim if succeeds and result.wanted.is_dark() { has_flags_backed(substitute, result.shown) }
   claim if succeeds { is_backed_by_dimmer(substitute, result.wanted, result.shown) }
   claim if succeeds { follows_shutter(substitute, result.wanted, result.shown) }
   claim if succeeds { has_emitters_out(substitute, result.wanted, result.shown) }
