@@ -27,6 +27,7 @@
 13. With `--brief`, every item is still listed in the cue where it starts for its lamp.
 14. A cues.csv with no checklist beside it is never replaced or removed.
 15. A row of headings never becomes a cue.
+16. A blackout is never left to flags that a shutter could back up.
 
 ## Other rules
 - The files are in the formats that README.md gives. A maker's or a desk's profile has to be
@@ -63,6 +64,11 @@
 - The shutter closes where the original's does, or where the dimmer can't make the lamp dark.
   Failing those, the primaries go to 0, and last a black slot goes in. Two colored filters are never
   crossed to make a blackout.
+- A substitute with a flag also closes its shutter in a dark cue that leaves no dimmer, not even a
+  switch, at 0% or closed. That changes no other control. A lamp whose primaries all rise keeps its
+  shutter open while it fades to black by them.
+- A primary is a flag if it falls over any of its ranges. One that has only fixed levels is a flag
+  if its last is below its first, where an open or idle range counts as 100%.
 - A tie between two shutters goes by each control's `channel`, and never by its `fine` one.
 - In a dark cue, each of several controls for brightness, even a switch, goes to 0%, or closes if it
   has no 0%. One that's already closed stays so. One that can't stop the light doesn't go to its

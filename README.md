@@ -75,6 +75,9 @@ Where several of the substitute's controls have a `closed` range, its *shutter* 
 brightness, angle, primary, color or effect. Failing that it's a dimmer's control, and then any
 other. Ties go to the lowest `channel`, whatever the profile's order.
 
+A *flag* is a primary that falls as its value rises. Flags leak, so a substitute that has one closes
+its shutter in every dark cue that leaves none of its dimmers at 0% or closed.
+
 ## How the lamps hang
 If they don't hang as the show's did, add `--hang FILE`, a UTF-8 CSV with a row for each lamp:
 
@@ -169,6 +172,8 @@ printed. Their wording, the numbers in them, and that nothing else is printed ar
 - Where the original's colors stop all its light, the substitute's dimmer is at 0% or closed too, if
   it's one that fades to 0.
 - Where the original's shutter counts as closed, the substitute's shutter is closed, if it has one.
+- If the substitute has a shutter, and a primary that falls over one of its ranges, a dark cue has
+  the shutter closed, or a dimmer at 0% or closed.
 - Where the original's dimmer counts as 0 or its shutter as closed, and the substitute would be lit
   but for its primaries, no effect is left on. That's proved of each control that has an effect
   whose scale starts or ends at 0, or any range but an effect, a strobe or a reset.

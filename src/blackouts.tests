@@ -97,7 +97,7 @@ test "so does a black slot, or two filters with no color in common" {
   expect frame_for(wheels, wash([dimmer]), frame) == [0, 255, 255, 255]
 }
 
-test "behind the flags, only a dimmer that fades to 0 goes out" {
+test "behind the flags, a dimmer goes out only if it fades to 0 or is the shutter" {
   off = "<brightness from='0' to='0' start='0' end='0'/>"
   (control, value) = each(
     ("{off}<brightness from='1' to='255' start='1' end='100'/>", 0),
@@ -106,9 +106,14 @@ test "behind the flags, only a dimmer that fades to 0 goes out" {
     ("{off}<brightness from='1' to='1' start='100' end='100'/>", 1),
     (switch, 1),
     (glow, 255),
-    (shut_glow, 255),
+    (shut_glow, 0),
   )
   expect frame_for(house_par(), wash([control]), [0, 0, 0]) == [u8(value), 255, 255, 255]
+}
+
+test "a dimmer that can only close stays up, unless it's the shutter behind flags" {
+  expect frame_for(house_par(), wash([shut_glow, shutter]), [0, 0, 0]) == [255, 0, 255, 255, 255]
+  expect frame_for(house_par(), par([shut_glow]), [0, 0, 0]) == [0, 0, 0, 255]
 }
 
 const white = "<effect name='white' from='0' to='255' start='0' end='100'/>"
@@ -192,4 +197,22 @@ test "a lamp whose primaries all rise fades to black with its shutter open" {
   spot = lamp([dimmer, shutter])
   expect frame_for(spot, par([shutter]), [0, 100]) == [0, 0, 0, 109]
   expect frame_for(spot, par([shutter]), [0, 0]) == [0, 0, 0, 0]
+}
+
+test "a flag may fall in steps" {
+  (first, second, gate) = each(
+    ("red start='100' end='100'", "red start='0' end='0'", 0),
+    ("open", "red start='0' end='0'", 0),
+    ("red start='0' end='0'", "red start='100' end='100'", 109),
+    ("red start='0' end='0'", "open", 109),
+    ("idle", "red start='0' end='100'", 109),
+  )
+  red = "<{first} from='0' to='9'/><{second} from='10' to='19'/>"
+  others = ["green", "blue"].map(tag => "<{tag} from='0' to='255' start='0' end='100'/>")
+  expect frame_for(lamp([dimmer]), lamp([shutter, red, others[0], others[1]]), [0])[0] == u8(gate)
+}
+
+test "behind a shutter that backs up the flags, the effects stay" {
+  expect frame_for(lamp([white, dimmer]), wash([shutter, white]), [51, 0]) == [0, 51, 255, 255, 255]
+  expect frame_for(lamp([white, dimmer]), wash([white]), [51, 0]) == [0, 255, 255, 255]
 }

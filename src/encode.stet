@@ -152,6 +152,7 @@ pub fn encode(substitute: Profile, wanted: Look) -> Encoded {
   if wanted.is_dark() {
     black_out(edit draft, wanted)
     take_dimmers_out(edit draft, wanted)
+    back_up_flags(edit draft)
     take_effects_out(edit draft, wanted)
   } else {
     set_strobes(edit draft, wanted)
@@ -399,6 +400,24 @@ fn fades_to_zero(control: Control) -> Bool {
       range.last - range.first == 1 and range.dims_to_zero() and max(range.start, range.end) == 100
     is_dimming(range) and not is_off_and_full
   })
+}
+
+// Flags leak, so the shutter closes behind them unless a dimmer is out. It comes after the other
+// ways of going dark, so that it doesn't take the place of any.
+fn back_up_flags(edit draft: Draft) {
+  claim stays_steady(old draft, draft)
+  claim keeps_angles(old draft, draft)
+  claim every i, own in (old draft).look.readings {
+    draft.look.readings.get(i) == own or draft.look.is_closed_by(i)
+  }
+
+  claim has_flags_backed(draft.profile, draft.look)
+
+  for index, control in draft.profile.controls {
+    if draft.look.readings[index].stops_light() and control.offers(:brightness) { return }
+  }
+
+  if draft.profile.has_flag() { draft.close_shutter() }
 }
 
 // A profile can't say which effects shine, so they all go off where primaries have to do the work

@@ -399,7 +399,7 @@ test "a well-equipped substitute gives the same light at the same angles" (seed:
   }
 }
 
-test "a blackout by color takes out a dimmer that fades to 0, and leaves any other as it was" (
+test "behind flags, a blackout by color takes out a dimmer that fades to 0 or closes, and no other" (
   seed: u64,
 ) {
   var rng = random.new(seed)
@@ -414,6 +414,8 @@ test "a blackout by color takes out a dimmer that fades to 0, and leaves any oth
     (span, amount) = knob.setting(black.frame) else panic("the value is in a gap")
     if knob.spans.any(reaches_zero) and not is_switch(knob) {
       expect span.tag == "brightness" and amount == 0.0
+    } else if knob.has("closed") {
+      expect span.tag == "closed"
     } else if knob.has("brightness") {
       expect knob.setting(black.frame) == knob.setting(white.frame)
     } else {

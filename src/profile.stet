@@ -156,6 +156,24 @@ pub spec fn Profile.dims_to_zero(self) -> Bool {
   any control in @controls { control.dims_to_zero() }
 }
 
+// A flag is a primary that falls as its value rises, over a range or in steps.
+pub fn Profile.has_flag(self) -> Bool {
+  claim if @has_falling_primary() { result }
+
+  @controls.any(control => {
+    control.ranges.any(range => range.meaning is :primary(_) and range.start > range.end)
+      or Primary.all.any(primary => control.steps_down(primary))
+  })
+}
+
+// Whether the primary has only fixed levels, and ends lower than it starts. An open range is 100%.
+fn Control.steps_down(self, primary: Primary) -> Bool {
+  if not @offers(:primary(primary)) { return false }
+  steps = @ranges.filter(range => range.meaning == :primary(primary) or range.meaning is :clear)
+  levels: List<Amount> = steps.map(step => if step.meaning is :clear { 100 } else { step.start })
+  steps.all(step => step.start == step.end) and levels[0] > levels[levels.size - 1]
+}
+
 pub spec fn Profile.has_falling_primary(self) -> Bool {
   any control in @controls {
     any range in control.ranges { range.meaning is :primary(_) and range.start > range.end }
