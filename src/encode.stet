@@ -148,6 +148,7 @@ pub fn encode(substitute: Profile, wanted: Look) -> Encoded {
 
   set_effects(edit draft, wanted)
   set_angles(edit draft, wanted)
+  spec aimed = draft
   set_brightness(edit draft, wanted)
   if wanted.is_dark() {
     black_out(edit draft, wanted)
@@ -158,6 +159,7 @@ pub fn encode(substitute: Profile, wanted: Look) -> Encoded {
     set_strobes(edit draft, wanted)
   }
 
+  proof stays_aimed(aimed, draft, wanted)
   Encoded { frame: draft.frame(), look: draft.look }
 }
 
@@ -171,6 +173,11 @@ spec fn keeps_angles(earlier: Draft, later: Draft) -> Bool {
       later.look.readings.get(i) == own
     }
   }
+}
+
+proof fn stays_aimed(earlier: Draft, later: Draft, wanted: Look) {
+  require is_aimed(earlier.profile, wanted, earlier.look), keeps_angles(earlier, later)
+  claim is_aimed(earlier.profile, wanted, later.look)
 }
 
 fn mixes_color(profile: Profile) -> Bool {
@@ -346,6 +353,7 @@ fn black_out(edit draft: Draft, wanted: Look) {
   claim stays_steady(old draft, draft)
   claim keeps_angles(old draft, draft)
   claim if succeeds { draft.look.is_dark() }
+  claim follows_shutter(draft.profile, wanted, draft.look)
   claim if has_blackout(draft.profile) { succeeds }
 
   if wanted.readings.any(reading => reading.meaning is :closed) { draft.close_shutter() }
@@ -379,6 +387,10 @@ fn take_dimmers_out(edit draft: Draft, wanted: Look) {
   claim stays_steady(old draft, draft)
   claim keeps_angles(old draft, draft)
   claim if (old draft).look.is_dark() { draft.look.is_dark() }
+  claim every i in 0..draft.profile.controls.size {
+    if (old draft).look.is_closed_by(i) { draft.look.is_closed_by(i) }
+  }
+
   claim has_each_dimmer_out(draft.profile, draft.look)
   claim is_backed_by_dimmer(draft.profile, wanted, draft.look)
 
@@ -424,6 +436,7 @@ fn back_up_flags(edit draft: Draft) {
 // of the show's dimmer or shutter.
 fn take_effects_out(edit draft: Draft, wanted: Look) {
   claim stays_steady(old draft, draft)
+  claim keeps_angles(old draft, draft)
   claim every i, own in (old draft).look.readings {
     own.meaning is :effect(_) or draft.look.readings.get(i) == own
   }
