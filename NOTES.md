@@ -1,11 +1,10 @@
 # Notes
 
 ## Open questions about the spec
-- **May `--brief` leave out a repeat that rule 4, 5 or 8 promises under its cue?** Its ticket leaves
-  out every repeat, but doesn't name those rules, and SPEC.md gives rule 4 too. So we keep them. An
-  angle that's out of reach or missed, an effect or a strobe that's missed, and a lit lamp that
-  becomes dark are still listed in every cue. A missed angle counts on any axis, even zoom, since a
-  profile doesn't say which axes point the lamp.
+- **Should the shutter of a lamp whose primaries all rise ever close while the show's is open?** It
+  stays open for a fade to black by the primaries. We assume that it still closes in two cases:
+  - The lamp would otherwise be lit, as when it dims by a dimmer that stops at 20%.
+  - An effect that has to go off is on the shutter's own control, and has no off but `closed`.
 
 ## Rules that must always hold
 1. Every channel of a new cue is a whole number from 0 to 255, and a value that's spread over two
@@ -81,6 +80,8 @@
   filter, and the dimmer makes up for the filter's density as far as it can. Of two shades of one
   color, it gets the show's own, or else the brighter.
 - The checklist gives axes and effects in the form that they're matched in, so Größe is "grösse".
+- `--brief` keeps every repeat that rule 4, 5 or 8 promises. A missed angle counts on any axis, even
+  zoom.
 - A brief checklist has its cues and lines in the full one's order, even if the sheet is sorted by
   lamp. Of two rows for a lamp in one cue, the first is the second's previous row.
 - An effect that the substitute lacks is left out, and never swapped for another. It's also left out

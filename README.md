@@ -232,7 +232,9 @@ have a random hang file.
   cues to check. Random shows' brief checklists are compared with their full ones, less the repeats.
 - How bright a lit lamp is, its color, and the notes on those, apart from a lamp that goes out.
 - How a lamp goes dark, beyond the rules above: that the dimmer is at 0 where the original's counts
-  as 0, when the shutter closes, and that a lone switch stays on behind closed flags.
+  as 0, when the shutter stays open, that no other control closes in its place, that other dark cues
+  keep their effects, that a flag may fall in steps, and that a lone switch stays on behind closed
+  flags.
 - That nothing is lost needlessly, since the proofs would allow a note in its place. The test is
   that a lamp stands in for itself with no notes. It has up to two controls for effects, and its
   colors, effects and angles don't share a control. On other lamps, a match can be missed and noted.
@@ -240,3 +242,4 @@ have a random hang file.
   axis rests.
 - That an input is recognized through a link, that no link is written through, and that cues.csv is
   never beside another run's checklist, even after a crash or with two runs at once.
+- The message and the exit code for a cues.csv with no checklist, and that a link counts as one.
