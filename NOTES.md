@@ -60,9 +60,10 @@
   the show has it.
 - An axis that the substitute lacks is out of reach in every cue. One that only the substitute has
   rests in the middle of its travel, or on an open or idle range if it has one, and is listed once.
-- The shutter closes where the original's does, or where the dimmer can't make the lamp dark.
-  Failing those, the primaries go to 0, and last a black slot goes in. Two colored filters are never
-  crossed to make a blackout.
+- A lamp that mixes color and has no dimmer dims by its primaries. The shutter closes where the
+  original's does, or where the lamp's colors and dimmer leave it lit in a dark cue. Failing those,
+  the primaries go to 0, and last a black slot goes in. Two colored filters are never crossed to
+  make a blackout.
 - A substitute with a flag also closes its shutter in a dark cue that leaves no dimmer, not even a
   switch, at 0% or closed. That changes no other control. A lamp whose primaries all rise keeps its
   shutter open while it fades to black by them.
