@@ -107,6 +107,7 @@ test "behind the flags, a dimmer goes out only if it fades to 0 or is the shutte
     (switch, 1),
     (glow, 255),
     (shut_glow, 0),
+    ("{off}<closed from='1' to='1'/>", 0),
   )
   expect frame_for(house_par(), wash([control]), [0, 0, 0]) == [u8(value), 255, 255, 255]
 }

@@ -414,7 +414,7 @@ test "behind flags, a blackout by color takes out a dimmer that fades to 0 or cl
     (span, amount) = knob.setting(black.frame) else panic("the value is in a gap")
     if knob.spans.any(reaches_zero) and not is_switch(knob) {
       expect span.tag == "brightness" and amount == 0.0
-    } else if knob.has("closed") {
+    } else if knob.has("closed") and not is_out(knob, white.frame) {
       expect span.tag == "closed"
     } else if knob.has("brightness") {
       expect knob.setting(black.frame) == knob.setting(white.frame)
