@@ -1,11 +1,5 @@
 # Notes
 
-## Open questions about the spec
-- **Should the shutter of a lamp whose primaries all rise ever close while the show's is open?** It
-  stays open for a fade to black by the primaries. We assume that it still closes in two cases:
-  - The lamp would otherwise be lit, as when it dims by a dimmer that stops at 20%.
-  - An effect that has to go off is on the shutter's own control, and has no off but `closed`.
-
 ## Rules that must always hold
 1. Every channel of a new cue is a whole number from 0 to 255, and a value that's spread over two
    channels arrives whole.
@@ -66,7 +60,8 @@
   make a blackout.
 - A substitute with a flag also closes its shutter in a dark cue that leaves no dimmer, not even a
   switch, at 0% or closed. That changes no other control. A lamp whose primaries all rise keeps its
-  shutter open while it fades to black by them.
+  shutter open while it fades to black by them. It still closes if the lamp would otherwise be lit,
+  or if an effect that has to go off is on the shutter's own control and has no off but `closed`.
 - A primary is a flag if it falls over any of its ranges. One that has only fixed levels is a flag
   if its last is below its first, where an open or idle range counts as 100%.
 - A tie between two shutters goes by each control's `channel`, and never by its `fine` one.
@@ -87,11 +82,14 @@
   lamp. Of two rows for a lamp in one cue, the first is the second's previous row.
 - An effect that the substitute lacks is left out, and never swapped for another. It's also left out
   if off is nearer than any amount that the substitute has.
-- Where things share a control, darkness wins, then brightness, angles, effects and color. A strobe
-  is left out if each control that has it is dimming, coloring or shaping the beam. An effect that's
-  on several controls takes a free one, if that matches.
-- Not every combination of settings is searched. Color is chosen before effects, so it can lose its
-  wheel to a gobo though another wheel has that color. The loss is listed.
+- Where things share a control, darkness wins, then brightness, angles, effects and color. But where
+  the lamp dims by its primaries, an effect on a primary's control wins over brightness, whose loss
+  is listed. A strobe is left out if each control that has it is dimming, coloring or shaping the
+  beam. An effect that's on several controls takes one that no color or other effect is using, if
+  that matches.
+- Not every combination of settings is searched. A color can lose its wheel to a gobo though another
+  wheel has that color, and an effect that's also on the dimmer's control can be lost though a wheel
+  is free. Each loss is listed.
 - A run that fails while it's writing may leave the folder with no cues.csv, or with neither file.
 - Rule 14 goes by the names in the folder, so even a broken link or a folder counts as its cues.csv
   or its checklist.txt.
