@@ -1,16 +1,15 @@
 // The exact values that a dark cue gets, on each kind of substitute.
 import ./encode { CannotGoDark }
-import ./lamps { house_par, lamp, touring_spot }
+import ./lamps {
+  dimmer, emitters, glow, house_par, lamp, one_range_switch, par, shutter, switch, touring_spot,
+  wash,
+}
 import ./look { Reading }
 import ./notes { Note }
 import ./profile { Profile }
 import ./translation { translate }
 
-const dimmer = "<brightness from='0' to='255' start='0' end='100'/>"
-const glow = "<brightness from='0' to='255' start='5' end='100'/>"
 const shut_glow = "<closed from='0' to='9'/><brightness from='10' to='255' start='5' end='100'/>"
-const switch = "<brightness from='0' to='0' start='0' end='0'/><open from='1' to='1'/>"
-const shutter = "<closed from='0' to='19'/><open from='20' to='199'/><reset from='200' to='255'/>"
 
 fn frame_for(original: Profile, substitute: Profile, frame: [u8]) -> List<u8> {
   translate(original, substitute, frame).frame
@@ -71,12 +70,6 @@ test "a reset on another control, or an idle dimmer or shutter, is still lit" {
   expect frame_for(original, lamp([dimmer, shutter]), [10, each(u8(0), 1)]) == [255, 109]
 }
 
-// A lamp with these controls, and then cyan, magenta and yellow flags.
-fn wash(others: [Str]) -> Profile {
-  flags = ["red", "green", "blue"].map(tag => "<{tag} from='0' to='255' start='100' end='0'/>")
-  lamp(others + flags.map(ranges => ranges[..]))
-}
-
 test "a blackout by red, green and blue takes the dimmer down behind the flags" {
   translation = translate(house_par(), wash([dimmer]), [0, 0, 0])
   expect translation.frame == [0, 255, 255, 255] and translation.notes == []
@@ -102,7 +95,7 @@ test "behind the flags, a dimmer goes out only if it fades to 0 or is the shutte
   (control, value) = each(
     ("{off}<brightness from='1' to='255' start='1' end='100'/>", 0),
     ("<brightness from='0' to='2' start='100' end='0'/>", 2),
-    ("<brightness from='0' to='1' start='0' end='100'/>", 1),
+    (one_range_switch, 1),
     ("{off}<brightness from='1' to='1' start='100' end='100'/>", 1),
     (switch, 1),
     (glow, 255),
@@ -118,12 +111,6 @@ test "a dimmer that can only close stays up, unless it's the shutter behind flag
 }
 
 const white = "<effect name='white' from='0' to='255' start='0' end='100'/>"
-
-// A lamp with red, green and blue emitters, and then these controls.
-fn par(others: [Str]) -> Profile {
-  emitters = ["red", "green", "blue"].map(tag => "<{tag} from='0' to='255' start='0' end='100'/>")
-  lamp(emitters.map(ranges => ranges[..]) + others)
-}
 
 test "white goes out with the primaries, where the show's dimmer or shutter is out" {
   (level, gate) = each((0, 100), (10, 100), (230, 100), (199, 0), (199, 230))
@@ -209,8 +196,8 @@ test "a flag may fall in steps" {
     ("idle", "red start='0' end='100'", 109),
   )
   red = "<{first} from='0' to='9'/><{second} from='10' to='19'/>"
-  others = ["green", "blue"].map(tag => "<{tag} from='0' to='255' start='0' end='100'/>")
-  expect frame_for(lamp([dimmer]), lamp([shutter, red, others[0], others[1]]), [0])[0] == u8(gate)
+  expect frame_for(lamp([dimmer]), lamp([shutter, red, emitters[1], emitters[2]]), [0])[0]
+    == u8(gate)
 }
 
 test "behind a shutter that backs up the flags, the effects stay" {

@@ -1,11 +1,11 @@
-import ./lamps { Spot, house_par, house_spot, lamp, touring_spot }
+import ./lamps {
+  Spot, dimmer, emitters, glow, house_par, house_spot, lamp, shutter, switch, touring_spot,
+}
 import ./look { decode }
 
 fn frame_for(substitute: Profile, spot: Spot) -> List<u8> {
   encode(substitute, decode(touring_spot(), spot.frame())).frame
 }
-
-const shutter = "<closed from='0' to='9'/><open from='10' to='20'/>"
 
 test "angles and brightness are rescaled, and spread over two channels" {
   // Pan 162° of ±180° is 62258, tilt -81° of 110° to -110° is 56896, and 20% is 13107.
@@ -40,9 +40,8 @@ test "a dark lamp stays dark, by whatever the substitute has" {
   expect frame_for(lamp([shutter]), spot) == [0]
   expect frame_for(house_par(), spot) == [0, 0, 0]
 
-  glows = "<brightness from='0' to='255' start='5' end='100'/>"
-  expect frame_for(lamp([glows, shutter]), spot)[1] == 0
-  expect frame_for(lamp([glows]), spot) fails CannotGoDark {}
+  expect frame_for(lamp([glow, shutter]), spot)[1] == 0
+  expect frame_for(lamp([glow]), spot) fails CannotGoDark {}
 }
 
 test "one channel can be the dimmer and the shutter, between a reset and a strobe" {
@@ -70,9 +69,7 @@ test "a lit lamp's shutter doesn't rest closed, whatever else is on its control"
 }
 
 test "a second dimmer rests at full" {
-  tags = ["brightness", "red", "green", "blue", "brightness"]
-  controls = tags.map(tag => "<{tag} from='0' to='255' start='0' end='100'/>")
-  expect frame_for(lamp(controls.map(ranges => ranges[..])), Spot { dimmer: 51 })
+  expect frame_for(lamp([dimmer] + emitters + [dimmer]), Spot { dimmer: 51 })
     == [51, 255, 255, 255, 255]
 }
 
@@ -106,10 +103,8 @@ test "dim primaries become a dimmer level and a full color" {
 }
 
 test "the dimmer makes up for a dense filter" {
-  dense = lamp([
-    "<open from='0' to='0'/><color name='blood' rgb='#330000' from='1' to='1'/>",
-    "<brightness from='0' to='255' start='0' end='100'/>",
-  ])
+  dense =
+    lamp(["<open from='0' to='0'/><color name='blood' rgb='#330000' from='1' to='1'/>", dimmer])
 
   expect encode(dense, decode(house_par(), [10, 0, 0])).frame == [1, 50]
   expect encode(dense, decode(house_par(), [255, 0, 0])).frame == [1, 255]
@@ -172,8 +167,6 @@ test "a strobe runs on a second control when the first is in use" {
   expect frame_for(twice, Spot { shutter: 80, dimmer: 51 }) == [20, 105]
 }
 
-const switch = "<brightness from='0' to='0' start='0' end='0'/><open from='1' to='1'/>"
-
 test "an open range is full, on a dimmer's or a primary's control" {
   expect frame_for(lamp([switch]), Spot {}) == [1]
   expect frame_for(lamp([switch]), Spot { dimmer: 0 }) == [0]
@@ -182,13 +175,11 @@ test "an open range is full, on a dimmer's or a primary's control" {
     "<open from='0' to='9'/><{tag} from='10' to='255' start='90' end='0'/>"
   })
 
-  expect frame_for(lamp(flags.map(ranges => ranges[..])), Spot { yellow: 255 }) == [0, 0, 255]
+  expect frame_for(lamp(flags), Spot { yellow: 255 }) == [0, 0, 255]
 }
 
 test "a lamp that only has a switch dims by its primaries" {
-  primaries = ["red", "green", "blue"].map(tag => "<{tag} from='0' to='255' start='0' end='100'/>")
-  substitute = lamp([switch, primaries[0], primaries[1], primaries[2]])
-  expect frame_for(substitute, Spot { dimmer: 51 }) == [1, 51, 51, 51]
+  expect frame_for(lamp([switch] + emitters), Spot { dimmer: 51 }) == [1, 51, 51, 51]
 }
 
 test "a wheel's black slot is a blackout" {
@@ -203,7 +194,7 @@ test "of two filters of one color, it's the show's own, or else the brighter" {
       <open from='0' to='0'/><color name='blood' rgb='#330000' from='1' to='1'/>
       <color name='red' rgb='#ff0000' from='2' to='2'/>
       """,
-    "<brightness from='0' to='255' start='0' end='100'/>",
+    dimmer,
   ])
 
   expect encode(reds, decode(reds, [2, 255])).frame == [2, 255]

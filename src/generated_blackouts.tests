@@ -1,7 +1,9 @@
 // Blacks out random substitutes, and judges how they go dark with the model in model_lamps.tests.
 import random { Rng }
 import ./lamps { lamp }
-import ./model_lamps { Knob, Lamp, Span, Stage, lamp_of, pick, primaries, random_knob, random_span }
+import ./model_lamps {
+  Knob, Lamp, Span, Stage, lamp_of, pick, primaries, primary_knobs, random_knob, random_span,
+}
 import ./profile { Profile }
 import ./profile_xml
 import ./translation { translate }
@@ -14,7 +16,7 @@ const emitters: List<Text> = ["white", "amber"]
 fn original() -> Profile {
   tags = primaries + emitters.map(name => "effect name='{name}'") + ["brightness"]
   levels = tags.map(tag => "<{tag} from='0' to='100' start='0' end='100'/>")
-  lamp(levels.map(ranges => ranges[..]) + ["<closed from='0' to='0'/><open from='1' to='1'/>"])
+  lamp(levels + ["<closed from='0' to='0'/><open from='1' to='1'/>"])
 }
 
 fn frame_for(substitute: Lamp, cue: Cue) -> List<u8> {
@@ -24,10 +26,6 @@ fn frame_for(substitute: Lamp, cue: Cue) -> List<u8> {
 
 fn blackouts_of(lit: Cue) -> List<Cue> {
   [Cue { ..lit, dimmer: 0 }, Cue { ..lit, shutter: 0 }, Cue { ..lit, color: 0 }]
-}
-
-fn stage_of(substitute: Lamp, frame: [u8]) -> Stage {
-  substitute.stage(frame) else panic("a value is in none of the lamp's ranges")
 }
 
 // A control with this span, and up to two more of the other kinds.
@@ -47,7 +45,7 @@ fn is_off(span: Span, amount: F64) -> Bool {
 
 test "effects go off just where only the primaries stand in for a dimmer or a shutter" (seed: u64) {
   var rng = random.new(seed)
-  var knobs = primaries.map(tag => Knob { spans: [Span { tag, scale: (0.0, 100.0), last: 255 }] })
+  var knobs = primary_knobs(0.0, 100.0)
   for tag in ["brightness", "closed"] {
     span = random_span(edit rng, tag)
     if rng.below(3) == 0 { knobs.push(knob_with(edit rng, span, ["open"])) }
@@ -63,7 +61,7 @@ test "effects go off just where only the primaries stand in for a dimmer or a sh
   kept = frame_for(to, lit)
   for cue in blackouts_of(lit) {
     frame = frame_for(to, cue)
-    after = stage_of(to, frame)
+    after = to.stage_of(frame)
     expect after.level() == 0.0
 
     is_due = cue.color > 0 and not after.is_shut and after.dimmer > 0.0
@@ -155,7 +153,7 @@ test "flags go dark as emitters do, except that the shutter closes if no dimmer 
   for cue in blackouts_of(Cue {}) {
     (frame, kept) = (frame_for(to, cue), frame_for(twin, cue))
     for i, knob in to.knobs {
-      if has_flag and stage_of(twin, kept).dimmer > 0.0 and shutter_of(to) == knob {
+      if has_flag and twin.stage_of(kept).dimmer > 0.0 and shutter_of(to) == knob {
         expect is_closed(knob, frame)
       } else {
         expect reading_of(knob, frame) == reading_of(twin.knobs[i], kept)

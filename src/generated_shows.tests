@@ -7,8 +7,8 @@ import ./hang_sheet { Hang }
 import ./lamps
 import ./model_hangs { hang_file, miss_of, moves, passage_around, random_mover, random_rig }
 import ./model_lamps {
-  Act, Knob, Lamp, Span, Stage, lamp_of, pick, primaries, random_cells, random_knob, random_lamp,
-  random_span,
+  Act, Knob, Lamp, Span, Stage, lamp_of, pick, primaries, primary_knobs, random_cells, random_knob,
+  random_lamp, random_span,
 }
 import ./profile_xml
 import ./show { translate_show }
@@ -79,10 +79,6 @@ fn rows_in(cues: Str, lamp: Lamp) -> List<Row> {
   }
 
   rows
-}
-
-fn stage_of(lamp: Lamp, row: Row) -> Stage {
-  lamp.stage(row.frame) else panic("cue {row.cue} has a value in none of the lamp's ranges")
 }
 
 // The model's floats and the program's six places differ by less than this.
@@ -234,7 +230,7 @@ test "a show keeps its rows and the rules, and its checklist has just what's due
   rows = random_rows(edit rng, from)
   files = relight(from, to, sheet_of(edit rng, from, rows)) catch cue_sheet.InvalidSheet(e) {
     expect not has_blackout(to) and rows.any(row => {
-      stage_of(from, row).level() == 0.0
+      from.stage_of(row.frame).level() == 0.0
         and e.reason.contains("cue {row.cue}, lamp {row.lamp}: it's dark")
     })
 
@@ -247,7 +243,7 @@ test "a show keeps its rows and the rules, and its checklist has just what's due
   expect items.all(item => rows.any(row => row.cue == item.cue and row.lamp == item.lamp))
   for i, row in rows {
     expect new_rows[i] == Row { ..row, frame: new_rows[i].frame }
-    (before, after) = (stage_of(from, row), stage_of(to, new_rows[i]))
+    (before, after) = (from.stage_of(row.frame), to.stage_of(new_rows[i].frame))
     check_safety(before, after)
     for knob in dimmers_due_out(to, before) { expect is_out(knob, new_rows[i].frame) }
     listed =
@@ -284,11 +280,11 @@ test "a hung show is aimed as the model says, and its checklist has just what's 
   expect new_rows.map(row => Row { ..row, frame: [] }) == rows.map(row => Row { ..row, frame: [] })
   expect items.all(item => rows.any(row => row.cue == item.cue and row.lamp == item.lamp))
   for name, rig in rigs {
-    stages = rows.filter(row => row.lamp == name).map(row => stage_of(from, row))
+    stages = rows.filter(row => row.lamp == name).map(row => from.stage_of(row.frame))
     for at, row in new_rows.filter(new_row => new_row.lamp == name) {
       (start, end) = passage_around(stages, at)
       half_turns = rig.half_turns(to, stages[start..end])
-      (before, after) = (rig.aim(stages[at], half_turns), stage_of(to, row))
+      (before, after) = (rig.aim(stages[at], half_turns), to.stage_of(row.frame))
       check_safety(before, after)
       check_angles(to, before, after)
 
@@ -383,7 +379,7 @@ test "a well-equipped substitute gives the same light at the same angles" (seed:
   rows = random_rows(edit rng, from)
   new_rows = rows_in(relight(from, to, sheet_of(edit rng, from, rows)).cues, to)
   for i, row in rows {
-    (before, after) = (stage_of(from, row), stage_of(to, new_rows[i]))
+    (before, after) = (from.stage_of(row.frame), to.stage_of(new_rows[i].frame))
     for at in 0..3 { expect (after.light(at) - before.light(at)).abs() <= slack }
     expect after.is_shut == before.is_shut
     if before.dimmer == 0.0 or before.peak() == 0.0 { expect after.dimmer == 0.0 }
@@ -405,7 +401,7 @@ test "behind flags, a blackout by color takes out a dimmer that fades to 0 or cl
   var rng = random.new(seed)
   tags = ["brightness", pick(edit rng, ["brightness", "open", "closed", "reset"])]
   dimmer = random_knob(edit rng, tags.map(tag => random_span(edit rng, tag)))
-  flags = primaries.map(tag => Knob { spans: [Span { tag, scale: (100.0, 0.0), last: 255 }] })
+  flags = primary_knobs(100.0, 0.0)
   (from, to) = (lamp_of(edit rng, flags), lamp_of(edit rng, flags + [dimmer]))
   sheet = "cue,lamp,remark,1,2,3\nwhite,a,,0,0,0\nblack,a,,255,255,255"
   [white, black] = rows_in(relight(from, to, sheet).cues, to) else panic("there are two rows")
@@ -434,15 +430,18 @@ test "a value is refused exactly when it's in a gap" (seed: u64) {
   var row = Row { cue: "1", lamp: "a", remark: "", frame: lamp.random_frame(edit rng) }
   knob.set(edit row.frame, value)
 
-  shutter = "<closed from='0' to='0'/><open from='1' to='1'/>"
   sheet = sheet_of(edit rng, lamp, [row])
   original = profile_xml.read(lamp.xml())
   if lamp.stage(row.frame) is none {
-    expect translate_show(original, lamps.lamp([shutter]), sheet) fails cue_sheet.InvalidSheet {
+    expect translate_show(
+      original,
+      lamps.lamp([lamps.shutter]),
+      sheet,
+    ) fails cue_sheet.InvalidSheet {
       reason: "line 2: cue 1, lamp a: the original's profile has no range for {value} on \"c{knob.coarse}\"",
     }
   } else {
-    expect translate_show(original, lamps.lamp([shutter]), sheet).cues.rows.size == 1
+    expect translate_show(original, lamps.lamp([lamps.shutter]), sheet).cues.rows.size == 1
   }
 }
 
@@ -502,7 +501,7 @@ test "an axis that the show never sets rests as near as it can to the middle of 
 
   ends = knob.spans.flat_map(span => [span.ends().0, span.ends().1]).sorted_by(end => end)
   middle = (ends[0] + ends[ends.size - 1]) / 2.0
-  miss = (stage_of(to, rows[0]).acts[0].amount - middle).abs()
+  miss = (to.stage_of(rows[0].frame).acts[0].amount - middle).abs()
   for span in knob.spans {
     (start, end) = span.ends()
     half_step = (end - start).abs() / F64(max(span.last - span.first, 1)) / 2.0

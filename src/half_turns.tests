@@ -5,7 +5,7 @@ fn sweep(axis: Str, start: Int, end: Int) -> Text {
   "<angle axis='{axis}' from='0' to='99' start='{start}' end='{end}'/>"
 }
 
-fn travel_on(controls: [Str]) -> List<Range> { travel_of(lamp(controls)) }
+fn travel_on(controls: [Text]) -> List<Range> { travel_of(lamp(controls)) }
 
 fn head(pan: (Int, Int), tilt: (Int, Int) = (-110, 110)) -> List<Range> {
   travel_on([sweep("pan", pan.0, pan.1), sweep("tilt", tilt.0, tilt.1)])

@@ -88,6 +88,11 @@ pub fn random_knob(edit rng: Rng, take spans: List<Span>) -> Knob {
   Knob { fine: if is_fine { 0 } else { none }, spans: placed }
 }
 
+// A control for each primary, which runs from one percentage to the other over a whole channel.
+pub fn primary_knobs(start: F64, end: F64) -> List<Knob> {
+  primaries.map(tag => Knob { spans: [Span { tag, scale: (start, end), last: 255 }] })
+}
+
 // Gives the controls their channels, in any order. A fine channel may be anywhere.
 pub fn lamp_of(edit rng: Rng, take knobs: List<Knob>) -> Lamp {
   channel_count = knobs.size + knobs.count(knob => knob.fine is not none)
@@ -238,4 +243,8 @@ pub fn Lamp.stage(self, frame: [u8]) -> Stage? {
   }
 
   stage
+}
+
+pub fn Lamp.stage_of(self, frame: [u8]) -> Stage {
+  @stage(frame) else panic("a value is in none of the lamp's ranges")
 }

@@ -1,12 +1,8 @@
-import ./lamps { house_spot_xml }
+import ./lamps { house_spot_xml, lamp_xml }
 
 fn refusal(document: Str) -> Text {
   _ = read(document) catch e { return e.reason }
   "accepted"
-}
-
-fn one_control(ranges: Str) -> Text {
-  "<fixture name='Lamp' channels='1'><control name='c' channel='1'>{ranges}</control></fixture>"
 }
 
 test "a whole profile is read" {
@@ -21,7 +17,7 @@ test "a whole profile is read" {
 }
 
 test "ranges may come in any order" {
-  profile = read(one_control("<open from='9' to='255'/><closed from='0' to='8'/>"))
+  profile = read(lamp_xml(["<open from='9' to='255'/><closed from='0' to='8'/>"]))
   expect profile.controls[0].ranges.map(range => range.meaning) == [:closed, :clear]
 }
 
@@ -41,13 +37,13 @@ test "a mistake in a range is refused, and its control is named" {
     ),
     ("", "it needs a range that isn't a strobe or a reset"),
   )
-  expect refusal(one_control(ranges)) == "control \"c\": {reason}"
+  expect refusal(lamp_xml([ranges])) == "control \"c1\": {reason}"
 }
 
 test "a brightness is a percentage" {
   end = each("100.1", "-1", "NaN", "1e30", "0.0000001", "")
-  expect refusal(one_control("<brightness from='0' to='9' start='0' end='{end}'/>"))
-    == `control "c": <brightness> needs "end" to be a number from 0 to 100, with at most six places`
+  expect refusal(lamp_xml(["<brightness from='0' to='9' start='0' end='{end}'/>"]))
+    == `control "c1": <brightness> needs "end" to be a number from 0 to 100, with at most six places`
 }
 
 test refusal {
@@ -57,14 +53,14 @@ test refusal {
   "<fixture name='L' channels='513'/>" => `<fixture> needs "channels" to be a whole number from 1 to 512`
 }
 
-expect refusal(one_control("<red from='0' to='9' start='0' end='100'/>"))
+expect refusal(lamp_xml(["<red from='0' to='9' start='0' end='100'/>"]))
   == "a lamp that mixes color needs <red>, <green> and <blue>"
 
 test "a name is the same whatever its case, and however its accents were typed" {
   (one, other) = each(("GRÖSSE", "Größe"), ("e\u{301}toile", "\u{e9}toile"), ("dots\u{a0}", "dots"))
   kind = each("effect name", "angle axis")
   meanings = [one, other].map(name => {
-    profile = read(one_control("<{kind}='{name}' from='0' to='9' start='0' end='9'/>"))
+    profile = read(lamp_xml(["<{kind}='{name}' from='0' to='9' start='0' end='9'/>"]))
     profile.controls[0].ranges[0].meaning
   })
 

@@ -1,4 +1,4 @@
-import ./lamps { house_spot, lamp, touring_spot }
+import ./lamps { house_spot, lamp, one_range_switch, percent_dimmer, touring_spot }
 
 const example: [u8] = embed "../examples/cues.csv"
 
@@ -11,8 +11,6 @@ fn checklist_for(
   translate_show(original, substitute, cues, is_brief: is_brief).checklist
     .text(original, substitute)
 }
-
-const dimmer = "<brightness from='0' to='100' start='0' end='100'/>"
 
 test "the example show" {
   cues = example.utf8() else panic("the example is text")
@@ -50,20 +48,21 @@ test "the example show" {
 
 test "a faithful show says so, and names an axis that it never sets" {
   zoom = "<angle axis='zoom' from='0' to='255' start='10' end='40'/>"
-  expect checklist_for(lamp([dimmer]), lamp([zoom, dimmer]), "cue,lamp,1\n1,a,50") == """
-    Rehearsal checklist: Lamp in place of Lamp
+  expect checklist_for(lamp([percent_dimmer]), lamp([zoom, percent_dimmer]), "cue,lamp,1\n1,a,50")
+    == """
+      Rehearsal checklist: Lamp in place of Lamp
 
-    [ ] The show never sets zoom, so check where it rests.
+      [ ] The show never sets zoom, so check where it rests.
 
-    No cue needed an approximation.
+      No cue needed an approximation.
 
-    """
+      """
 }
 
 test "a cue's rows are gathered, and a name can't add a line" {
-  original = lamp([dimmer, "<effect name='iris' from='0' to='100' start='0' end='100'/>"])
+  original = lamp([percent_dimmer, "<effect name='iris' from='0' to='100' start='0' end='100'/>"])
   substitute = lamp([
-    "<brightness from='0' to='1' start='0' end='100'/>",
+    one_range_switch,
     "<effect name='iris' from='0' to='50' start='0' end='50'/>",
     "<effect name='dots' from='0' to='255'/>",
   ])
@@ -86,7 +85,7 @@ test "a cue's rows are gathered, and a name can't add a line" {
 
 test "a row that can't be translated refuses the show" {
   expect translate_show(
-    lamp([dimmer]),
+    lamp([percent_dimmer]),
     house_spot(),
     "cue,lamp,1\n1,a,0\n2,a,101",
   ) fails InvalidSheet {
@@ -94,7 +93,11 @@ test "a row that can't be translated refuses the show" {
   }
 
   always_on = lamp(["<open from='0' to='255'/>"])
-  expect translate_show(lamp([dimmer]), always_on, "cue,lamp,1\n1,a,9\n2,a,0") fails InvalidSheet {
+  expect translate_show(
+    lamp([percent_dimmer]),
+    always_on,
+    "cue,lamp,1\n1,a,9\n2,a,0",
+  ) fails InvalidSheet {
     reason: "line 3: cue 2, lamp a: it's dark, and the substitute has no way to go dark",
   }
 }
@@ -117,7 +120,11 @@ test "an item names the setting that stands in, and not another control that's a
 }
 
 test "a blinder with two dimmers isn't passed as faithful" {
-  expect checklist_for(lamp([dimmer]), lamp([dimmer, dimmer]), "cue,lamp,1\n1,a,0") == """
+  expect checklist_for(
+    lamp([percent_dimmer]),
+    lamp([percent_dimmer, percent_dimmer]),
+    "cue,lamp,1\n1,a,0",
+  ) == """
     Rehearsal checklist: Lamp in place of Lamp
 
     [ ] The substitute has several controls for brightness, which are taken to act on one beam.
@@ -131,8 +138,8 @@ test "a blinder with two dimmers isn't passed as faithful" {
 test "a brief checklist says so on its second line, above the notices" {
   zoom = "<angle axis='zoom' from='0' to='255' start='10' end='40'/>"
   expect checklist_for(
-    lamp([dimmer]),
-    lamp([zoom, dimmer, dimmer]),
+    lamp([percent_dimmer]),
+    lamp([zoom, percent_dimmer, percent_dimmer]),
     "cue,lamp,1\n1,a,0",
     is_brief: true,
   ) == """
@@ -151,7 +158,7 @@ test "a brief checklist says so on its second line, above the notices" {
 
 test "a brief checklist repeats a lost angle, effect, strobe or beam, and nothing else" {
   original = lamp([
-    dimmer,
+    percent_dimmer,
     "<angle axis='pan' from='0' to='200' start='0' end='200'/>",
     "<effect name='frost' from='0' to='100' start='0' end='100'/>",
     "<open from='0' to='0'/><strobe from='1' to='20' start='1' end='20'/>",
@@ -159,7 +166,7 @@ test "a brief checklist repeats a lost angle, effect, strobe or beam, and nothin
   ])
 
   substitute = lamp([
-    "<brightness from='0' to='1' start='0' end='100'/>",
+    one_range_switch,
     "<angle axis='pan' from='0' to='10' start='0' end='100'/>",
     "<effect name='dots' from='0' to='255'/>",
   ])
@@ -198,9 +205,9 @@ test "a brief checklist repeats a lost angle, effect, strobe or beam, and nothin
 }
 
 test "a brief checklist keeps its cues in order when the sheet is sorted by lamp" {
-  switch = lamp(["<brightness from='0' to='1' start='0' end='100'/>"])
+  switch = lamp([one_range_switch])
   cues = "cue,lamp,1\n1,a,70\n2,a,70\n3,a,80\n1,b,100\n2,b,60\n3,b,60"
-  expect checklist_for(lamp([dimmer]), switch, cues, is_brief: true) == """
+  expect checklist_for(lamp([percent_dimmer]), switch, cues, is_brief: true) == """
     Rehearsal checklist: Lamp in place of Lamp
     Brief: an item may still apply in the cues that follow it.
 

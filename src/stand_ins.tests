@@ -46,8 +46,7 @@ fn random_controls(edit rng: Rng) -> List<List<Span>> {
 
 // No show runs two strobes on one lamp at once.
 fn has_one_rate(lamp: Lamp, frame: [u8]) -> Bool {
-  stage = lamp.stage(frame) else panic("a random frame is in the lamp's ranges")
-  stage.acts.count(act => act.tag == "strobe") <= 1
+  lamp.stage_of(frame).acts.count(act => act.tag == "strobe") <= 1
 }
 
 test "a lamp with the same abilities stands in with no notes" (seed: u64) {

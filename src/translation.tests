@@ -1,4 +1,4 @@
-import ./lamps { Spot, house_par, house_spot, lamp, touring_spot }
+import ./lamps { Spot, house_par, house_spot, lamp, one_range_switch, percent_dimmer, touring_spot }
 import ./look { Reading }
 import ./mount { Correction, Mount }
 import ./range { Amount }
@@ -55,7 +55,7 @@ test "a reset is reported, even in the dark" {
 }
 
 test "a level that can't be matched is reported, and so is a glow that goes out" {
-  switch = lamp(["<brightness from='0' to='1' start='0' end='100'/>"])
+  switch = lamp([one_range_switch])
   expect notes_on(switch, Spot { dimmer: each(u8(1), 128, 252) }).has(:brightness)
   expect not notes_on(switch, Spot { dimmer: each(u8(0), 253, 255) }).has(:brightness)
 }
@@ -107,7 +107,7 @@ test "a level is reported only once it's more than 1 point away" {
 
 test "the limit of 1 point is the same at every level" {
   (wanted, step) = (each(3..=98), each(-2..=2))
-  original = lamp(["<brightness from='0' to='100' start='0' end='100'/>"])
+  original = lamp([percent_dimmer])
   fixed = lamp(["<brightness from='0' to='0' start='{wanted + step}' end='{wanted + step}'/>"])
   expect translate(original, fixed, [u8(wanted)]).notes.has(:brightness) == (step.abs() > 1)
 }
