@@ -1,9 +1,5 @@
-import ./lamps { lamp }
+import ./lamps { lamp, sweep }
 import ./mount { Correction, Reach }
-
-fn sweep(axis: Str, start: Int, end: Int) -> Text {
-  "<angle axis='{axis}' from='0' to='99' start='{start}' end='{end}'/>"
-}
 
 fn travel_on(controls: [Text]) -> List<Range> { travel_of(lamp(controls)) }
 

@@ -20,6 +20,11 @@ pub const one_range_switch = "<brightness from='0' to='1' start='0' end='100'/>"
 pub const shutter =
   "<closed from='0' to='19'/><open from='20' to='199'/><reset from='200' to='255'/>"
 
+// An axis that runs between these angles, over the values from 0 to `last`.
+pub fn sweep(axis: Str, start: Int, end: Int, last: Int = 99) -> Text {
+  "<angle axis='{axis}' from='0' to='{last}' start='{start}' end='{end}'/>"
+}
+
 // A control for each of red, green and blue. Emitters rise, and cyan, magenta and yellow flags
 // fall.
 pub const emitters: List<Text> = primary_controls(0, 100)

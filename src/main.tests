@@ -1,17 +1,9 @@
 // These tests run the real main on a simulated machine.
 import server/scenarios { CommandResult, check_concurrent, run_command, write_file }
+import ./lamps { dimmer, emitters, lamp_xml, percent_dimmer, sweep }
 
-const dimmer = """
-  <fixture name="Dimmer" channels="1">
-    <control name="level" channel="1"><brightness from="0" to="255" start="0" end="100"/></control>
-  </fixture>
-  """
-
-const switch = """
-  <fixture name="Switch" channels="1">
-    <control name="relay" channel="1"><open from="0" to="0"/><closed from="1" to="1"/></control>
-  </fixture>
-  """
+const dimmer_xml = lamp_xml([dimmer], "Dimmer")
+const switch_xml = lamp_xml(["<open from='0' to='0'/><closed from='1' to='1'/>"], "Switch")
 
 const cues = "cue,lamp,1\n1,a,51\n2,a,0\n"
 const switch_cues = "cue,lamp,1\n1,a,0\n2,a,1\n"
@@ -25,8 +17,8 @@ const switch_checklist = """
 
 fn with_tool(scene: fn()) {
   files = [
-    ("dimmer.xml", dimmer.bytes),
-    ("switch.xml", switch.bytes),
+    ("dimmer.xml", dimmer_xml.bytes),
+    ("switch.xml", switch_xml.bytes),
     ("show/cues.csv", cues.bytes),
   ]
   scenarios.run(main, autostart: false, files: files, scene)
@@ -65,27 +57,15 @@ test "bad input is named, and leaves the last run's files alone" with scenarios 
   })
 }
 
-fn fixture(controls: [(Str, Str)]) -> Text {
-  var xml = "<fixture name='Lamp' channels='{controls.size}'>"
-  for i, (name, tag) in controls {
-    xml.add("<control name='{name}' channel='{i + 1}'>")
-    xml.add("<{tag} from='0' to='255' start='0' end='100'/></control>")
-  }
-
-  xml + "</fixture>"
-}
-
 test "a bar with two cells is refused, as the original or the substitute" with scenarios {
   with_tool(() => {
-    first = [("red 1", "red"), ("green 1", "green"), ("blue 1", "blue")]
-    second = [("red 2", "red"), ("green 2", "green"), ("blue 2", "blue")]
-    write_file("par.xml", fixture(first))
-    write_file("bar.xml", fixture(first[..] + second))
+    write_file("par.xml", lamp_xml(emitters))
+    write_file("bar.xml", lamp_xml(emitters + emitters))
     write_file("par.csv", "cue,lamp,1,2,3\n1,A,255,0,0\n2,A,0,0,0\n")
     write_file("bar.csv", "cue,lamp,1,2,3,4,5,6\n1,A,0,0,0,0,0,0\n")
     for inputs in ["par.xml bar.xml par.csv", "bar.xml par.xml bar.csv"] {
       expect run_command("{inputs} out")
-        == refusal(1, `bar.xml: red is on both "red 1" and "red 2", so describe just one cell`)
+        == refusal(1, `bar.xml: red is on both "c1" and "c4", so describe just one cell`)
       expect scenarios.read_file("out/cues.csv") is none
       expect scenarios.read_file("out/checklist.txt") is none
     }
@@ -94,7 +74,7 @@ test "a bar with two cells is refused, as the original or the substitute" with s
 
 test "two acts' files that were joined are refused at the second's headings" with scenarios {
   with_tool(() => {
-    write_file("spot.xml", fixture([("left", "brightness"), ("right", "brightness")]))
+    write_file("spot.xml", lamp_xml([dimmer, dimmer]))
     write_file("acts.csv", "cue,lamp,1,2\n1,A,255,10\ncue,lamp,2,1\n2,A,153,0\n")
     expect run_command("spot.xml spot.xml acts.csv out")
       == refusal(1, "acts.csv: line 3: this row repeats the headings")
@@ -103,29 +83,23 @@ test "two acts' files that were joined are refused at the second's headings" wit
   })
 }
 
-fn mover(pan: Int, tilt: Int) -> Text {
-  """
-    <fixture name="Mover {pan}" channels="3">
-      <control name="pan" channel="1">
-        <angle axis="pan" from="0" to="{pan}" start="-{pan}" end="{pan}"/>
-      </control>
-      <control name="tilt" channel="2">
-        <angle axis="tilt" from="0" to="{tilt * 2}" start="-{tilt}" end="{tilt}"/>
-      </control>
-      <control name="level" channel="3">
-        <brightness from="0" to="255" start="0" end="100"/>
-      </control>
-    </fixture>
-    """
-}
-
 const headings = "cue,lamp,1,2,3\n"
 
 // The pan moves 2° a step and the tilt 1°. The original's are both 0° at 125, and the substitute's
 // at 90 and 110.
 fn run_hung(rows: Str, hang: [u8], hang_path: Str = "hang.csv") -> CommandResult {
-  write_file("tour.xml", mover(250, 125))
-  write_file("house.xml", mover(180, 110))
+  tour: List<Text> = [
+    sweep("pan", -250, 250, last: 250),
+    sweep("tilt", -125, 125, last: 250),
+    dimmer,
+  ]
+  house: List<Text> = [
+    sweep("pan", -180, 180, last: 180),
+    sweep("tilt", -110, 110, last: 220),
+    dimmer,
+  ]
+  write_file("tour.xml", lamp_xml(tour, "Mover 250"))
+  write_file("house.xml", lamp_xml(house, "Mover 180"))
   write_file("cues.csv", headings + rows)
   write_file(hang_path, hang)
   run_command("tour.xml house.xml cues.csv out --hang {hang_path}")
@@ -202,7 +176,7 @@ test "a bad hang file is named, and nothing is written" with scenarios {
       == refusal(1, "cues.csv: line 2: channel 3 has to be a whole number from 0 to 255")
     expect run_hung("1,Left,251,0,0\n", "lamp\nLeft") == refusal(
       1,
-      `cues.csv: line 2: cue 1, lamp Left: the original's profile has no range for 251 on "pan"`,
+      `cues.csv: line 2: cue 1, lamp Left: the original's profile has no range for 251 on "c1"`,
     )
     expect run_command("dimmer.xml switch.xml show/cues.csv out --hang x.csv")
       == refusal(2, "x.csv: no such file or folder")
@@ -212,29 +186,15 @@ test "a bad hang file is named, and nothing is written" with scenarios {
 }
 
 const wheel = """
-  <control name="wheel" channel="2">
-    <open from="0" to="9"/>
-    <color name="red" rgb="#ff0000" from="10" to="19"/>
-    <color name="blue" rgb="#0000ff" from="20" to="29"/>
-  </control>
+  <open from='0' to='9'/>
+  <color name='red' rgb='#ff0000' from='10' to='19'/>
+  <color name='blue' rgb='#0000ff' from='20' to='29'/>
   """
 
-// It begins with a dimmer, whose value is its percentage.
-fn dimmer_and(others: [Str], top: Int = 100) -> Text {
-  """
-    <fixture name="Lamp" channels="{1 + others.size}">
-      <control name="dimmer" channel="1">
-        <brightness from="0" to="{top}" start="0" end="{top}"/>
-      </control>
-      {others.join("")}
-    </fixture>
-    """
-}
-
-// The original has a color wheel, and the substitute is a plain dimmer.
+// The original has a color wheel, and the substitute is a plain dimmer that ends at `top` percent.
 fn run_colored(rows: Str, options: Str = "--brief", top: Int = 100) -> CommandResult {
-  write_file("tour.xml", dimmer_and([wheel]))
-  write_file("house.xml", dimmer_and([], top))
+  write_file("tour.xml", lamp_xml([percent_dimmer, wheel]))
+  write_file("house.xml", lamp_xml(["<brightness from='0' to='{top}' start='0' end='{top}'/>"]))
   write_file("cues.csv", "cue,lamp,1,2\n" + rows)
   run_command("tour.xml house.xml cues.csv out {options}")
 }
@@ -312,15 +272,12 @@ test "--brief compares each item word for word" with scenarios {
   })
 }
 
-fn axis(name: Str, channel: Int, last: Int, reach: Int) -> Text {
-  angle = "<angle axis='{name}' from='0' to='{last}' start='-{reach}' end='{reach}'/>"
-  "<control name='{name}' channel='{channel}'>{angle}</control>"
-}
-
 test "--brief works with --hang, and lists each flip" with scenarios {
   with_tool(() => {
-    write_file("tour.xml", dimmer_and([wheel, axis("pan", 3, 180, 180), axis("tilt", 4, 200, 100)]))
-    write_file("house.xml", dimmer_and([axis("pan", 2, 180, 90), axis("tilt", 3, 200, 100)]))
+    (wide, narrow) = (sweep("pan", -180, 180, last: 180), sweep("pan", -90, 90, last: 180))
+    tilt = sweep("tilt", -100, 100, last: 200)
+    write_file("tour.xml", lamp_xml([percent_dimmer, wheel, wide, tilt]))
+    write_file("house.xml", lamp_xml([percent_dimmer, narrow, tilt]))
     write_file("hang.csv", "lamp,reach\nA,flip\n")
     first = "1,A,100,10,160,120\n2,A,100,10,165,120\n3,A,0,10,165,120\n"
     write_file("cues.csv", "cue,lamp,1,2,3,4\n{first}4,A,0,0,20,120\n5,A,100,0,20,120\n")
@@ -347,10 +304,10 @@ test "an input is never overwritten" with scenarios {
       == refusal(2, "show/cues.csv would be overwritten, so choose another folder")
     expect scenarios.read_file("show/cues.csv") == cues
 
-    write_file("odd/checklist.txt", dimmer)
+    write_file("odd/checklist.txt", dimmer_xml)
     expect run_command("odd/checklist.txt switch.xml show/cues.csv odd").exit_code == 2
     expect run_command("dimmer.xml odd/checklist.txt show/cues.csv odd").exit_code == 2
-    expect scenarios.read_file("odd/checklist.txt") == dimmer
+    expect scenarios.read_file("odd/checklist.txt") == dimmer_xml
   })
 }
 
