@@ -110,6 +110,15 @@ test "a dimmer that can only close stays up, unless it's the shutter behind flag
   expect frame_for(house_par(), par([shut_glow]), [0, 0, 0]) == [0, 0, 0, 255]
 }
 
+test "a switch that's one range takes a lit cue's level, but stays on in a blackout by color" {
+  (original, substitute) = (lamp([dimmer] + emitters), lamp([one_range_switch] + emitters))
+  lit = translate(original, substitute, [153, 255, 255, 255])
+  expect lit.frame == [1, 255, 255, 255] and lit.notes == [:brightness]
+
+  dark = translate(original, substitute, [255, 0, 0, 0])
+  expect dark.frame == [1, 0, 0, 0] and dark.notes == []
+}
+
 const white = "<effect name='white' from='0' to='255' start='0' end='100'/>"
 
 test "white goes out with the primaries, where the show's dimmer or shutter is out" {
@@ -185,6 +194,13 @@ test "a lamp whose primaries all rise fades to black with its shutter open" {
   spot = lamp([dimmer, shutter])
   expect frame_for(spot, par([shutter]), [0, 100]) == [0, 0, 0, 109]
   expect frame_for(spot, par([shutter]), [0, 0]) == [0, 0, 0, 0]
+}
+
+test "behind a dimmer that stops at 20%, the shutter closes and the primaries stay up" {
+  gate = "<closed from='0' to='9'/><open from='10' to='255'/>"
+  weak = "<brightness from='0' to='255' start='20' end='100'/>"
+  translation = translate(lamp([dimmer]), lamp([gate] + emitters + [weak]), [0])
+  expect translation.frame == [0, 255, 255, 255, 0] and translation.notes == []
 }
 
 test "a flag may fall in steps" {

@@ -68,6 +68,10 @@ test "a second file's headings are refused, however it writes them" (seed: u64) 
   expect refusal(first + second) == "line 5: this row repeats the headings"
 }
 
+expect read("cue,lamp,1\n1,A,255\nLamp,Cue,fade,1\nA,2,5,0\n", 1) fails InvalidSheet {
+  reason: "line 3: this row repeats the headings",
+}
+
 test "a row that lacks any of the headings is a cue" {
   row = each("cue,a,1,2", "1,lamp,1,2", "cue,lamp,1,1", "lamp,cue,2,0", "cues,lamp,1,2")
   expect refusal("cue,lamp,1,2\n{row}\n") == "accepted"

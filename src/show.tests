@@ -1,4 +1,5 @@
-import ./lamps { house_spot, lamp, one_range_switch, percent_dimmer, touring_spot }
+import ./lamps { dimmer, house_spot, lamp, one_range_switch, percent_dimmer, touring_spot }
+import ./profile_xml
 
 const example: [u8] = embed "../examples/cues.csv"
 
@@ -44,6 +45,34 @@ test "the example show" {
       [ ] Right: the reset isn't sent, so do it by hand if it's needed
 
     """
+}
+
+test "a pan arrives whole on reversed channels, and a strobe that's too fast is listed" {
+  original = profile_xml.read("""
+    <fixture name='Tour' channels='3'>
+      <control name='pan' channel='1' fine='2'>
+        <angle axis='pan' from='0' to='65535' start='0' end='655.35'/>
+      </control>
+      <control name='shutter' channel='3'>
+        <closed from='0' to='9'/><open from='10' to='100'/>
+        <strobe from='101' to='120' start='1' end='20'/>
+      </control>
+    </fixture>
+    """)
+  substitute = profile_xml.read("""
+    <fixture name='House' channels='3'>
+      <control name='shutter' channel='1'>
+        <closed from='0' to='10'/><strobe from='11' to='20' start='1' end='10'/>
+        <open from='100' to='200'/>
+      </control>
+      <control name='pan' channel='3' fine='2'>
+        <angle axis='pan' from='0' to='50000' start='500' end='0'/>
+      </control>
+    </fixture>
+    """)
+  show = translate_show(original, substitute, "cue,lamp,1,2,3\n1,A,117,48,105\n2,A,117,48,120\n")
+  expect show.cues.text() == "cue,lamp,1,2,3\n1,A,15,32,78\n2,A,150,32,78\n"
+  expect show.checklist.cue_count() == 1
 }
 
 test "a faithful show says so, and names an axis that it never sets" {
@@ -99,6 +128,14 @@ test "a row that can't be translated refuses the show" {
     "cue,lamp,1\n1,a,9\n2,a,0",
   ) fails InvalidSheet {
     reason: "line 3: cue 2, lamp a: it's dark, and the substitute has no way to go dark",
+  }
+}
+
+test "a value just past the end of a range refuses the show" {
+  original = lamp([dimmer, "<open from='0' to='9'/><effect name='leaves' from='20' to='29'/>"])
+  cues = "cue,lamp,1,2\n1,A,255,9\n2,A,255,10\n"
+  expect translate_show(original, lamp([dimmer]), cues) fails InvalidSheet {
+    reason: `line 3: cue 2, lamp A: the original's profile has no range for 10 on "c2"`,
   }
 }
 
