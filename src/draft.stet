@@ -9,6 +9,30 @@ pub type Draft { pub readonly profile: read Profile, values: List<u16>, pub read
     reading_of(control, @values[i]) == @look.readings[i]
   }
 
+// What a step of encoding promises about the work of the steps before it.
+pub spec fn stays_steady(earlier: Draft, later: Draft) -> Bool {
+  later.profile == earlier.profile and if earlier.look.is_steady() { later.look.is_steady() }
+}
+
+pub spec fn keeps_angles(earlier: Draft, later: Draft) -> Bool {
+  every i, own in earlier.look.readings {
+    if own.meaning is :angle(_) and has_own_controls(earlier.profile, own.meaning) {
+      later.look.readings.get(i) == own
+    }
+  }
+}
+
+// The lamp has this axis, and its controls for it have no other job.
+pub spec fn has_own_controls(profile: Profile, axis: Meaning) -> Bool {
+  profile.offers(axis) and every control in profile.controls {
+    if control.ranges.any(range => range.meaning == axis) {
+      every range in control.ranges {
+        range.meaning == axis or range.meaning is :clear | :strobe | :reset
+      }
+    }
+  }
+}
+
 // Starts with each control where it does the least to a steady white beam.
 pub fn Draft.at_rest(profile: Profile) -> Draft {
   claim result.profile == profile

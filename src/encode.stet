@@ -1,12 +1,17 @@
 // Chooses the substitute's values for a look.
-import ./draft { Draft, choices, has_no_open_shutter, intrusion, is_nearest, nearest }
+import ./blackout {
+  black_out, follows_shutter, has_blackout, has_each_dimmer_out, has_emitters_out, has_flags_backed,
+  is_backed_by_dimmer,
+}
+import ./draft {
+  Draft, choices, has_own_controls, intrusion, is_nearest, keeps_angles, nearest, stays_steady,
+}
 import ./look { Look, Reading, percent, shows }
-import ./profile { Control, Profile }
-import ./range { Filter, Meaning, Primary, Range, distance }
+import ./profile { Profile }
+import ./range { Filter, Meaning, Primary, distance }
 import ./tint { Tint }
 
 pub data Encoded { frame: List<u8>, look: Look }
-pub data CannotGoDark {}
 
 // There's no reset, and any strobe is one that the audience was meant to see, within 5% of its
 // rate.
@@ -42,90 +47,6 @@ spec fn is_uncontested_angle(substitute: Profile, wanted: Look, asked: Reading) 
     and has_own_controls(substitute, asked.meaning)
 }
 
-spec fn has_own_controls(profile: Profile, axis: Meaning) -> Bool {
-  profile.offers(axis) and every control in profile.controls {
-    if control.ranges.any(range => range.meaning == axis) {
-      every range in control.ranges {
-        range.meaning == axis or range.meaning is :clear | :strobe | :reset
-      }
-    }
-  }
-}
-
-// Several dimmers may each have a lamp of their own, so none passes light that it could stop.
-pub spec fn has_each_dimmer_out(substitute: Profile, shown: Look) -> Bool {
-  if substitute.controls.count(control => control.offers(:brightness)) > 1 {
-    every i, control in substitute.controls {
-      if control.offers(:brightness) and control.can_stop_light() { shown.is_stopped_by(i) }
-    }
-  }
-}
-
-// Real flags leak, so a blackout that the show makes with its colors isn't left to the
-// substitute's.
-pub spec fn is_backed_by_dimmer(substitute: Profile, wanted: Look, shown: Look) -> Bool {
-  if has_no_color_left(wanted) {
-    every i, control in substitute.controls {
-      if control.dims_to_zero() and has_level_between(control) { shown.is_stopped_by(i) }
-    }
-  }
-}
-
-spec fn has_no_color_left(look: Look) -> Bool {
-  every primary: Primary {
-    any reading in look.readings {
-      (reading.meaning == :primary(primary) and reading.amount == 0)
-        or (reading.meaning is :color(filter) and filter.passes(primary) == 0)
-    }
-  }
-}
-
-spec fn has_level_between(control: Control) -> Bool {
-  any range in control.ranges {
-    any value: u16 {
-      range.meaning is :brightness and range.has(value) and 0 < range.amount_at(value) < 100
-    }
-  }
-}
-
-pub spec fn follows_shutter(substitute: Profile, wanted: Look, shown: Look) -> Bool {
-  if wanted.readings.any(reading => reading.meaning is :closed) {
-    has_no_open_shutter(substitute, shown)
-  }
-}
-
-// A blackout is never left to flags that a shutter could back up.
-pub spec fn has_flags_backed(substitute: Profile, shown: Look) -> Bool {
-  if substitute.has_falling_primary() {
-    has_no_open_shutter(substitute, shown) or any i, control in substitute.controls {
-      control.offers(:brightness) and shown.is_stopped_by(i)
-    }
-  }
-}
-
-// An effect may be an emitter, which the show's dimmer or shutter stopped and primaries don't.
-pub spec fn has_emitters_out(substitute: Profile, wanted: Look, shown: Look) -> Bool {
-  if is_shut_or_dimmed_out(wanted) and is_lit_but_for_primaries(shown) {
-    every i, control in substitute.controls {
-      if control.can_stop_effects() { shown.has_no_effect_on(i) }
-    }
-  }
-}
-
-spec fn is_shut_or_dimmed_out(look: Look) -> Bool {
-  any reading in look.readings {
-    reading.meaning is :closed or (reading.meaning is :brightness and reading.amount == 0)
-  }
-}
-
-spec fn is_lit_but_for_primaries(look: Look) -> Bool {
-  not is_shut_or_dimmed_out(look) and any primary: Primary {
-    every reading in look.readings {
-      if reading.meaning is :color(filter) { filter.passes(primary) > 0 }
-    }
-  }
-}
-
 // Where two things need the same control, the later step wins, so the most important come last.
 pub fn encode(substitute: Profile, wanted: Look) -> Encoded {
   claim if succeeds { shows(substitute, result.frame, result.look) }
@@ -150,29 +71,10 @@ pub fn encode(substitute: Profile, wanted: Look) -> Encoded {
   set_angles(edit draft, wanted)
   spec aimed = draft
   set_brightness(edit draft, wanted)
-  if wanted.is_dark() {
-    black_out(edit draft, wanted)
-    take_dimmers_out(edit draft, wanted)
-    back_up_flags(edit draft)
-    take_effects_out(edit draft, wanted)
-  } else {
-    set_strobes(edit draft, wanted)
-  }
+  if wanted.is_dark() { black_out(edit draft, wanted) } else { set_strobes(edit draft, wanted) }
 
   proof stays_aimed(aimed, draft, wanted)
   Encoded { frame: draft.frame(), look: draft.look }
-}
-
-spec fn stays_steady(earlier: Draft, later: Draft) -> Bool {
-  later.profile == earlier.profile and if earlier.look.is_steady() { later.look.is_steady() }
-}
-
-spec fn keeps_angles(earlier: Draft, later: Draft) -> Bool {
-  every i, own in earlier.look.readings {
-    if own.meaning is :angle(_) and has_own_controls(earlier.profile, own.meaning) {
-      later.look.readings.get(i) == own
-    }
-  }
 }
 
 proof fn stays_aimed(earlier: Draft, later: Draft, wanted: Look) {
@@ -184,23 +86,12 @@ fn mixes_color(profile: Profile) -> Bool {
   Primary.all.all(primary => profile.offers(:primary(primary)))
 }
 
-// A switch isn't one, since it has no level between off and full.
-fn has_dimmer(profile: Profile) -> Bool {
-  profile.controls.any(control => control.ranges.any(is_dimming))
-}
-
-fn is_dimming(range: Range) -> Bool {
-  range.meaning is :brightness
-    and max(range.start, range.end) > 0
-    and min(range.start, range.end) < 100
-}
-
 // A lamp that mixes color and has no dimmer dims by its primaries.
 fn mix_color(edit draft: Draft, wanted: Look) {
   claim stays_steady(old draft, draft)
 
   tint = wanted.tint()
-  dimmer = if has_dimmer(draft.profile) { 1.0 } else { wanted.dimmer() }
+  dimmer = if draft.profile.has_dimmer() { 1.0 } else { wanted.dimmer() }
   for primary in Primary.all {
     draft.aim_level(:primary(primary), percent(tint.level(primary) * dimmer))
   }
@@ -331,120 +222,4 @@ fn is_free(control: Size, shown: Look, wanted: Look) -> Bool {
   intrusion(own) <= 0.01
     or own.meaning is :closed
     or (own.meaning is :brightness and dimmer_needed(shown, wanted) > 0.99)
-}
-
-// Whether the lamp has one setting that stops all its light: a shutter, a dimmer that goes down to
-// 0, or a black slot.
-pub spec fn has_blackout(profile: Profile) -> Bool {
-  profile.offers(:closed) or profile.dims_to_zero() or has_black_slot(profile)
-}
-
-spec fn has_black_slot(profile: Profile) -> Bool {
-  any control in profile.controls {
-    any range in control.ranges {
-      range.meaning is :color(Filter { red: 0, green: 0, blue: 0, .. })
-    }
-  }
-}
-
-// The shutter closes where the show's does, and otherwise only if the dimmer isn't enough, so that
-// a fade to black stays a fade and a snap stays a snap.
-fn black_out(edit draft: Draft, wanted: Look) {
-  claim stays_steady(old draft, draft)
-  claim keeps_angles(old draft, draft)
-  claim if succeeds { draft.look.is_dark() }
-  claim follows_shutter(draft.profile, wanted, draft.look)
-  claim if has_blackout(draft.profile) { succeeds }
-
-  if wanted.readings.any(reading => reading.meaning is :closed) { draft.close_shutter() }
-  if not draft.look.is_dark() { draft.aim(:brightness, 0) }
-  if not draft.look.is_dark() { draft.close_shutter() }
-  if draft.look.is_dark() { return }
-
-  for primary in Primary.all { draft.aim(:primary(primary), 0) }
-  if draft.look.is_dark() { return }
-
-  slot = black_slot(draft.profile) else fail CannotGoDark {}
-  draft.aim(:color(slot), 0)
-}
-
-fn black_slot(profile: Profile) -> Filter? {
-  claim if result is some(filter) { filter.is_black() and profile.offers(:color(filter)) }
-  claim if has_black_slot(profile) { result is not none }
-
-  for control in profile.controls {
-    for range in control.ranges {
-      if range.meaning is :color(filter) and filter.is_black() { return filter }
-    }
-  }
-
-  none
-}
-
-// The lamp is dark by now if it has one beam and perfect flags. But each of several dimmers may
-// have a beam of its own, and flags leak.
-fn take_dimmers_out(edit draft: Draft, wanted: Look) {
-  claim stays_steady(old draft, draft)
-  claim keeps_angles(old draft, draft)
-  claim if (old draft).look.is_dark() { draft.look.is_dark() }
-  claim every i in 0..draft.profile.controls.size {
-    if (old draft).look.is_closed_by(i) { draft.look.is_closed_by(i) }
-  }
-
-  claim has_each_dimmer_out(draft.profile, draft.look)
-  claim is_backed_by_dimmer(draft.profile, wanted, draft.look)
-
-  controls = draft.profile.controls
-  has_several = controls.count(control => control.offers(:brightness)) > 1
-  is_by_color = wanted.is_dark_by_color()
-  for index, control in controls {
-    if not control.offers(:brightness) { continue }
-    if has_several or (is_by_color and fades_to_zero(control)) { draft.stop_light(index) }
-  }
-}
-
-// An on/off switch doesn't, even one that's written as two values from 0% to 100%.
-fn fades_to_zero(control: Control) -> Bool {
-  claim if control.dims_to_zero() and has_level_between(control) { result }
-
-  control.ranges.any(range => range.dims_to_zero()) and control.ranges.any(range => {
-    is_off_and_full =
-      range.last - range.first == 1 and range.dims_to_zero() and max(range.start, range.end) == 100
-    is_dimming(range) and not is_off_and_full
-  })
-}
-
-// Flags leak, so the shutter closes behind them unless a dimmer is out. It comes after the other
-// ways of going dark, so that it doesn't take the place of any.
-fn back_up_flags(edit draft: Draft) {
-  claim stays_steady(old draft, draft)
-  claim keeps_angles(old draft, draft)
-  claim every i, own in (old draft).look.readings {
-    draft.look.readings.get(i) == own or draft.look.is_closed_by(i)
-  }
-
-  claim has_flags_backed(draft.profile, draft.look)
-
-  for index, control in draft.profile.controls {
-    if draft.look.readings[index].stops_light() and control.offers(:brightness) { return }
-  }
-
-  if draft.profile.has_flag() { draft.close_shutter() }
-}
-
-// A profile can't say which effects shine, so they all go off where primaries have to do the work
-// of the show's dimmer or shutter.
-fn take_effects_out(edit draft: Draft, wanted: Look) {
-  claim stays_steady(old draft, draft)
-  claim keeps_angles(old draft, draft)
-  claim every i, own in (old draft).look.readings {
-    own.meaning is :effect(_) or draft.look.readings.get(i) == own
-  }
-
-  claim has_emitters_out(draft.profile, wanted, draft.look)
-
-  if wanted.readings.any(reading => reading.stops_light())
-      and not draft.look.is_dark_without_primaries() {
-    for index in 0..draft.profile.controls.size { draft.stop_effect(index) }
-  }
 }

@@ -1,3 +1,4 @@
+import ./blackout { CannotGoDark }
 import ./lamps {
   Spot, dimmer, emitters, glow, house_par, house_spot, lamp, shutter, switch, touring_spot,
 }

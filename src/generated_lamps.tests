@@ -1,7 +1,7 @@
 // Translates between generated lamps, with any mix of ranges on any control, and judges the new
 // bytes with a plain model. The model calls none of the program's decoding.
+import ./blackout { CannotGoDark }
 import ./checklist { Checklist, items_for }
-import ./encode { CannotGoDark }
 import ./notes { Note }
 import ./profile { Control, Profile }
 import ./range { Amount, Filter, Meaning, Range }

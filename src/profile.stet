@@ -156,6 +156,30 @@ pub spec fn Profile.dims_to_zero(self) -> Bool {
   any control in @controls { control.dims_to_zero() }
 }
 
+// Whether a control sets the lamp's level, so that its primaries needn't. An on/off switch that's
+// written as two ranges doesn't count. One that's written as one range does, though
+// `fades_to_zero` rejects it.
+pub fn Profile.has_dimmer(self) -> Bool {
+  @controls.any(control => control.ranges.any(range => range.is_dimming()))
+}
+
+// Whether it has 0% and a level between off and full. Unlike `has_dimmer`, this counts no on/off
+// switch, however it's written.
+pub fn Control.fades_to_zero(self) -> Bool {
+  claim if @dims_to_zero() and @has_level_between() { result }
+
+  @ranges.any(range => range.dims_to_zero())
+    and @ranges.any(range => range.is_dimming() and not range.is_one_range_switch())
+}
+
+pub spec fn Control.has_level_between(self) -> Bool {
+  any range in @ranges {
+    any value: u16 {
+      range.meaning is :brightness and range.has(value) and 0 < range.amount_at(value) < 100
+    }
+  }
+}
+
 // A flag is a primary that falls as its value rises, over a range or in steps.
 pub fn Profile.has_flag(self) -> Bool {
   claim if @has_falling_primary() { result }

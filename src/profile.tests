@@ -1,3 +1,5 @@
+import ./lamps { dimmer, glow, lamp, one_range_switch, switch }
+
 fn clear(first: u16, last: u16) -> Range { Range { first, last, meaning: :clear } }
 
 fn control(coarse: Channel, fine: Channel? = none, ranges: [Range] = [clear(0, 255)]) -> Control {
@@ -31,4 +33,15 @@ test "a control's ranges are apart, fit its channels and leave somewhere to rest
     == `control "c0": it has no fine channel, so its values end at 255`
   expect refusal(1, [control(0, ranges: [Range { first: 0, last: 9, meaning: :reset }])])
     == `control "c0": it needs a range that isn't a strobe or a reset`
+}
+
+test "a switch never fades to 0, but counts as a dimmer if it's written as one range" {
+  (ranges, is_dimmer, fades) = each(
+    (dimmer, true, true),
+    (glow, true, false),
+    (one_range_switch, true, false),
+    (switch, false, false),
+  )
+  profile = lamp([ranges])
+  expect profile.has_dimmer() == is_dimmer and profile.controls[0].fades_to_zero() == fades
 }

@@ -49,6 +49,16 @@ pub fn Range.reaches(self, amount: Amount) -> Bool {
 
 pub fn Range.dims_to_zero(self) -> Bool { @meaning is :brightness and min(@start, @end) == 0 }
 
+// Whether it's brightness, and isn't fixed at 0% or at 100%.
+pub fn Range.is_dimming(self) -> Bool {
+  @meaning is :brightness and max(@start, @end) > 0 and min(@start, @end) < 100
+}
+
+// An on/off switch that's written as one range, whose two values are 0% and 100%.
+pub fn Range.is_one_range_switch(self) -> Bool {
+  @last - @first == 1 and @dims_to_zero() and max(@start, @end) == 100
+}
+
 pub fn Range.amount_at(self, value: u16) -> Amount {
   require @has(value)
   claim @reaches(result)

@@ -1,7 +1,7 @@
 // Translates a whole show.
+import ./blackout { CannotGoDark }
 import ./checklist { Checklist, is_promised_item, items_for, repeats_to_leave_out }
 import ./cue_sheet { InvalidSheet, Row, Sheet }
-import ./encode { CannotGoDark }
 import ./half_turns { Target }
 import ./hang_sheet { Hang }
 import ./look { UnknownValue, decode }

@@ -1,8 +1,9 @@
 // Translates one lamp's part in one cue.
-import ./encode {
-  encode, follows_shutter, has_blackout, has_each_dimmer_out, has_emitters_out, has_flags_backed,
-  has_only_asked_hazards, is_aimed, is_backed_by_dimmer,
+import ./blackout {
+  follows_shutter, has_blackout, has_each_dimmer_out, has_emitters_out, has_flags_backed,
+  is_backed_by_dimmer,
 }
+import ./encode { encode, has_only_asked_hazards, is_aimed }
 import ./look { Look, asks_for, decode, shows }
 import ./mount { Pose, is_posed }
 import ./notes { Note, compare, is_accounted_for, is_beam_accounted_for, is_warranted }

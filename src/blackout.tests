@@ -1,12 +1,10 @@
 // The exact values that a dark cue gets, on each kind of substitute.
-import ./encode { CannotGoDark }
 import ./lamps {
   dimmer, emitters, glow, house_par, lamp, one_range_switch, par, shutter, switch, touring_spot,
   wash,
 }
 import ./look { Reading }
 import ./notes { Note }
-import ./profile { Profile }
 import ./translation { translate }
 
 const shut_glow = "<closed from='0' to='9'/><brightness from='10' to='255' start='5' end='100'/>"
