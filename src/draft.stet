@@ -9,38 +9,14 @@ pub type Draft { pub readonly profile: read Profile, values: List<u16>, pub read
     reading_of(control, @values[i]) == @look.readings[i]
   }
 
-// What a step of encoding promises about the work of the steps before it.
-pub spec fn stays_steady(earlier: Draft, later: Draft) -> Bool {
-  later.profile == earlier.profile and if earlier.look.is_steady() { later.look.is_steady() }
-}
-
-pub spec fn keeps_angles(earlier: Draft, later: Draft) -> Bool {
-  every i, own in earlier.look.readings {
-    if own.meaning is :angle(_) and has_own_controls(earlier.profile, own.meaning) {
-      later.look.readings.get(i) == own
-    }
-  }
-}
-
-// The lamp has this axis, and its controls for it have no other job.
-pub spec fn has_own_controls(profile: Profile, axis: Meaning) -> Bool {
-  profile.offers(axis) and every control in profile.controls {
-    if control.ranges.any(range => range.meaning == axis) {
-      every range in control.ranges {
-        range.meaning == axis or range.meaning is :clear | :strobe | :reset
-      }
-    }
-  }
-}
-
 // Starts with each control where it does the least to a steady white beam.
 pub fn Draft.at_rest(profile: Profile) -> Draft {
   claim result.profile == profile
   claim result.look.is_steady()
 
   var values = List<u16>(), readings = List<Reading>()
-  for control in profile.controls {
-    setting = resting_setting(control)
+  for index, control in profile.controls {
+    setting = resting_setting(index, control)
     values.push(setting.value)
     readings.push(setting.reading)
   }
@@ -48,33 +24,76 @@ pub fn Draft.at_rest(profile: Profile) -> Draft {
   Draft { profile, values, look: Look { readings } }
 }
 
-data Setting { value: u16, reading: Reading }
+// A value for the control at this position, and what it does there. Only this module makes one.
+pub type Setting { pub readonly control: Size, value: u16, pub readonly reading: Reading }
 
-fn Setting.of(range: Range, value: u16) -> Setting {
-  Setting { value, reading: Reading { meaning: range.meaning, amount: range.amount_at(value) } }
+pub spec fn Setting.suits(self, profile: Profile) -> Bool {
+  @control < profile.controls.size and reading_of(profile.controls[@control], @value) == @reading
 }
 
-fn resting_setting(control: Control) -> Setting {
+fn Setting.of(control: Size, range: Range, value: u16) -> Setting {
+  reading = Reading { meaning: range.meaning, amount: range.amount_at(value) }
+  Setting { control, value, reading }
+}
+
+fn Setting.nearest_in(control: Size, range: Range, amount: Amount) -> Setting {
+  Setting.of(control, range, range.value_for(amount))
+}
+
+fn Setting.resting_in(control: Size, range: Range) -> Setting {
+  value = match range.meaning {
+    :brightness | :primary(_) => range.value_for(100)
+    :effect(_) => range.value_for(0)
+    :clear | :closed | :angle(_) | :color(_) | :strobe | :reset => range.usual_value()
+  }
+
+  Setting.of(control, range, value)
+}
+
+fn resting_setting(index: Size, control: Control) -> Setting {
   proved require control.has_ordered_ranges()
-  claim reading_of(control, result.value) == result.reading
+  claim result.control == index and reading_of(control, result.value) == result.reading
   claim not result.reading.meaning.is_hazard()
 
-  range = control.ranges
-      .filter(range => not range.meaning.is_hazard())
-      .min_by(range => intrusion(resting_in(range).reading))
+  setting = least_intrusive(index, control, may_leave_effect_on: true)
     else panic("a profile gives each control a safe range")
-  if range.meaning is :angle(_) { return middle_setting(control, range) }
-  resting_in(range)
+  if setting.reading.meaning is :angle(_) { return middle_setting(index, control, setting.reading) }
+
+  setting
 }
 
-// The middle of the control's travel on this range's axis, which may span several ranges.
-fn middle_setting(control: Control, some_range: Range) -> Setting {
-  proved require control.has_ordered_ranges() and control.ranges.has(some_range)
-  claim reading_of(control, result.value) == result.reading
-  claim result.reading.meaning == some_range.meaning
+// Where the control does the least to a steady white beam. It's never a strobe or a reset.
+fn least_intrusive(index: Size, control: Control, may_leave_effect_on: Bool) -> Setting? {
+  proved require control.has_ordered_ranges()
+  claim if result is some(setting) {
+    setting.control == index
+      and reading_of(control, setting.value) == setting.reading
+      and not setting.reading.meaning.is_hazard()
+      and (may_leave_effect_on or not setting.reading.is_effect_on())
+  }
 
-  ranges = control.ranges.filter(range => range.meaning == some_range.meaning)
-  var low = some_range.start, high = some_range.start
+  claim if control.can_stop_effects() { result is not none }
+
+  var best: Setting? = none
+  for range in control.ranges {
+    if range.meaning.is_hazard() { continue }
+    setting = Setting.resting_in(index, range)
+    if setting.reading.is_effect_on() and not may_leave_effect_on { continue }
+    if best is some(least) and intrusion(least.reading) <= intrusion(setting.reading) { continue }
+    best = setting
+  }
+
+  best
+}
+
+// The middle of the control's travel on this angle's axis, which may span several ranges.
+fn middle_setting(index: Size, control: Control, angle: Reading) -> Setting {
+  proved require control.has_ordered_ranges()
+  claim result.control == index and reading_of(control, result.value) == result.reading
+  claim result.reading.meaning == angle.meaning
+
+  ranges = control.ranges.filter(range => range.meaning == angle.meaning)
+  var low = angle.amount, high = angle.amount
   for range in ranges {
     low = min(low, min(range.start, range.end))
     high = max(high, max(range.start, range.end))
@@ -82,18 +101,8 @@ fn middle_setting(control: Control, some_range: Range) -> Setting {
 
   middle = Amount.units((low.units + high.units) / 2)
   range = ranges.min_by(range => distance(range.amount_at(range.value_for(middle)), middle))
-    else panic("some_range is one of them")
-  Setting.of(range, range.value_for(middle))
-}
-
-fn resting_in(range: Range) -> Setting {
-  value = match range.meaning {
-    :brightness | :primary(_) => range.value_for(100)
-    :effect(_) => range.value_for(0)
-    :clear | :closed | :angle(_) | :color(_) | :strobe | :reset => range.usual_value()
-  }
-
-  Setting.of(range, value)
+    else panic("the angle is in one of them")
+  Setting.nearest_in(index, range, middle)
 }
 
 // How much a reading does to a steady white beam. It's 0 if it does nothing.
@@ -108,24 +117,23 @@ pub fn intrusion(reading: Reading) -> F64 {
   }
 }
 
-// A setting for one control. Only this module makes one.
-pub type Choice { pub readonly control: Size, value: u16, pub readonly reading: Reading }
-
-pub spec fn Choice.suits(self, profile: Profile) -> Bool {
-  @control < profile.controls.size and reading_of(profile.controls[@control], @value) == @reading
-}
-
-// The nearest setting in each range that has this meaning, for a caller that minds which control it
-// takes.
-pub fn choices(profile: Profile, meaning: Meaning, amount: Amount) -> List<Choice> {
+// The nearest setting in each range that has this meaning.
+pub fn choices(profile: Profile, meaning: Meaning, amount: Amount) -> List<Setting> {
   claim every choice in result { choice.suits(profile) and choice.reading.meaning == meaning }
+  claim every control in profile.controls {
+    every range in control.ranges {
+      if range.meaning == meaning {
+        any choice in result {
+          choice.reading.amount == range.amount_at(range.value_for(amount))
+        }
+      }
+    }
+  }
 
-  var found = List<Choice>()
+  var found = List<Setting>()
   for index, control in profile.controls {
     for range in control.ranges {
-      if range.meaning != meaning { continue }
-      Setting { value, reading } = Setting.of(range, range.value_for(amount))
-      found.push(Choice { control: index, value, reading })
+      if range.meaning == meaning { found.push(Setting.nearest_in(index, range, amount)) }
     }
   }
 
@@ -133,23 +141,12 @@ pub fn choices(profile: Profile, meaning: Meaning, amount: Amount) -> List<Choic
 }
 
 // Finds the setting that has this meaning and the nearest amount. The first wins a tie.
-pub fn nearest(profile: Profile, meaning: Meaning, amount: Amount) -> Choice? {
+pub fn nearest(profile: Profile, meaning: Meaning, amount: Amount) -> Setting? {
   claim if result is some(choice) { choice.suits(profile) and choice.reading.meaning == meaning }
   claim every control in profile.controls { is_as_near(result, control.ranges, meaning, amount) }
   claim if result is some(choice) { is_nearest(profile, choice.reading, amount) }
 
-  var best: Choice? = none
-  for index, control in profile.controls {
-    for range in control.ranges {
-      if range.meaning != meaning { continue }
-      Setting { value, reading } = Setting.of(range, range.value_for(amount))
-      miss = distance(reading.amount, amount)
-      if best is some(choice) and distance(choice.reading.amount, amount) <= miss { continue }
-      best = Choice { control: index, value, reading }
-    }
-  }
-
-  best
+  choices(profile, meaning, amount).min_by(choice => distance(choice.reading.amount, amount))
 }
 
 // Whether no value with this reading's meaning is nearer to the amount, by more than a millionth.
@@ -166,7 +163,7 @@ pub spec fn is_nearest(profile: Profile, own: Reading, amount: Amount) -> Bool {
 }
 
 // Whether there's a choice that's at least as near as any that these ranges offer.
-spec fn is_as_near(best: Choice?, ranges: [Range], meaning: Meaning, amount: Amount) -> Bool {
+spec fn is_as_near(best: Setting?, ranges: [Range], meaning: Meaning, amount: Amount) -> Bool {
   every range in ranges {
     if range.meaning == meaning {
       best is some(choice)
@@ -176,11 +173,11 @@ spec fn is_as_near(best: Choice?, ranges: [Range], meaning: Meaning, amount: Amo
   }
 }
 
-pub fn Draft.apply(edit self, choice: Choice) {
-  proved require choice.suits(@profile)
+pub fn Draft.apply(edit self, setting: Setting) {
+  proved require setting.suits(@profile)
 
-  @values[choice.control] = choice.value
-  @look.readings[choice.control] = choice.reading
+  @values[setting.control] = setting.value
+  @look.readings[setting.control] = setting.reading
 }
 
 // Gets as near as the lamp can, which is no change if it has nothing with this meaning. If the
@@ -233,8 +230,7 @@ pub fn Draft.close_shutter(edit self) {
   index = @profile.shutter() else return
   range = @profile.controls[index].ranges.first_where(range => range.meaning is :closed)
     else panic("a shutter can close")
-  Setting { value, reading } = resting_in(range)
-  @apply(Choice { control: index, value, reading })
+  @apply(Setting.resting_in(index, range))
 }
 
 pub spec fn has_no_open_shutter(profile: Profile, look: Look) -> Bool {
@@ -256,8 +252,7 @@ pub fn Draft.stop_light(edit self, index: Size) {
   ranges = @profile.controls[index].ranges
   zero = ranges.first_where(range => range.dims_to_zero())
   range = zero else ranges.first_where(range => range.meaning is :closed) else return
-  Setting { value, reading } = Setting.of(range, range.value_for(0))
-  @apply(Choice { control: index, value, reading })
+  @apply(Setting.nearest_in(index, range, 0))
 }
 
 // Takes this control off its effect if it can, to wherever it does the least.
@@ -270,18 +265,36 @@ pub fn Draft.stop_effect(edit self, index: Size) {
   claim every i in 0..@values.size { i == index or @look.readings[i] == (old @look).readings[i] }
 
   if not @look.readings[index].is_effect_on() { return }
-  range = @profile.controls[index].ranges
-      .filter(
-        range => not range.meaning.is_hazard() and not resting_in(range).reading.is_effect_on()
-      )
-      .min_by(range => intrusion(resting_in(range).reading))
-    else return
-  Setting { value, reading } = resting_in(range)
-  @apply(Choice { control: index, value, reading })
+  off = least_intrusive(index, @profile.controls[index], may_leave_effect_on: false) else return
+  @apply(off)
 }
 
 pub fn Draft.frame(self) -> List<u8> {
   claim shows(@profile, result, @look)
 
   @profile.pack(@values)
+}
+
+// What a step of encoding promises about the work of the steps before it.
+pub spec fn stays_steady(earlier: Draft, later: Draft) -> Bool {
+  later.profile == earlier.profile and if earlier.look.is_steady() { later.look.is_steady() }
+}
+
+pub spec fn keeps_angles(earlier: Draft, later: Draft) -> Bool {
+  every i, own in earlier.look.readings {
+    if own.meaning is :angle(_) and has_own_controls(earlier.profile, own.meaning) {
+      later.look.readings.get(i) == own
+    }
+  }
+}
+
+// The lamp has this axis, and its controls for it have no other job.
+pub spec fn has_own_controls(profile: Profile, axis: Meaning) -> Bool {
+  profile.offers(axis) and every control in profile.controls {
+    if control.ranges.any(range => range.meaning == axis) {
+      every range in control.ranges {
+        range.meaning == axis or range.meaning is :clear | :strobe | :reset
+      }
+    }
+  }
 }
