@@ -3,8 +3,6 @@ import ./lamps {
   dimmer, emitters, glow, house_par, lamp, one_range_switch, par, shutter, switch, touring_spot,
   wash,
 }
-import ./look { Reading }
-import ./notes { Note }
 import ./translation { translate }
 
 const shut_glow = "<closed from='0' to='9'/><brightness from='10' to='255' start='5' end='100'/>"
@@ -31,26 +29,24 @@ const scanner = """
   <reset from='200' to='255'/>
   """
 
-const reset = Note.missed(Reading { meaning: :reset, amount: 0 })
-
 test "a dimmer's control that's closed or on a reset takes the dimmer down and closes the shutter" {
   (original, spot) = (lamp([scanner]), lamp([dimmer, shutter]))
   (closed, resetting) = (translate(original, spot, [0]), translate(original, spot, [230]))
-  expect resetting.frame == [0, 0] and resetting.notes == [reset]
+  expect resetting.frame == [0, 0] and resetting.notes == [:reset]
   expect closed.frame == [0, 0] and closed.notes == []
 }
 
 test "a shutter on a reset is closed, and leaves the dimmer up" {
   spot = lamp([dimmer, shutter])
   translation = translate(spot, spot, [51, 230])
-  expect translation.frame == [51, 0] and translation.notes == [reset]
+  expect translation.frame == [51, 0] and translation.notes == [:reset]
 }
 
 test "a dimmer on a reset is at 0, and leaves the shutter open" {
   original =
     lamp(["<brightness from='0' to='199' start='0' end='100'/><reset from='200' to='255'/>"])
   translation = translate(original, lamp([dimmer, shutter]), [230])
-  expect translation.frame == [0, 109] and translation.notes == [reset]
+  expect translation.frame == [0, 109] and translation.notes == [:reset]
 }
 
 test "a substitute that can't go dark refuses a reset on the shutter" {
@@ -123,7 +119,7 @@ test "white goes out with the primaries, where the show's dimmer or shutter is o
   (level, gate) = each((0, 100), (10, 100), (230, 100), (199, 0), (199, 230))
   frame = [u8(255), 255, 255, 255, u8(level), u8(gate)]
   translation = translate(par([white, scanner, shutter]), par([white]), frame)
-  expect translation.frame == [0, 0, 0, 0] and translation.notes.all(note => note == reset)
+  expect translation.frame == [0, 0, 0, 0] and translation.notes.all(note => note == :reset)
 }
 
 test "any other dark cue keeps its effects, and a lit one doesn't dim them" {

@@ -216,10 +216,9 @@ fn unused_axes(original: Profile, substitute: Profile) -> Set<Text> {
 fn describe(note: Note, wanted: Look, shown: Look) -> Text {
   match note {
     :out_of_reach(angle) => "{name(angle)} is OUT OF REACH{instead(angle, shown)}"
-    :missed(reading) if reading.meaning is :reset =>
-      "the reset isn't sent, so do it by hand if it's needed"
     :missed(reading) => "{name(reading)} can't be reproduced{instead(reading, shown)}"
     :unwanted(effect) => "{name(effect)} can't be taken out"
+    :reset => "the reset isn't sent, so do it by hand if it's needed"
     :brightness => "brightness {brightness(wanted)} becomes {brightness(shown)}"
     :color => "color {color(wanted)} becomes {color(shown)}"
   }

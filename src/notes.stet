@@ -6,8 +6,9 @@ import ./range { Meaning, distance }
 
 pub type Note =
   | out_of_reach(Reading)  // an angle beyond the substitute's travel
-  | missed(Reading)        // an angle, an effect, a strobe or a reset that isn't reproduced
+  | missed(Reading)        // an angle, an effect or a strobe that isn't reproduced
   | unwanted(Reading)      // an effect that the substitute can't take out
+  | reset                  // a reset, which is never sent
   | brightness
   | color
 
@@ -17,19 +18,16 @@ pub fn Note.is_due_in_every_cue(self, shown: Look) -> Bool {
   claim result == is_promised(self, shown)
 
   match self {
-    :out_of_reach(_) => true
-    :missed(reading) => reading.meaning is not :reset
+    :out_of_reach(_) | :missed(_) => true
     :brightness => shown.is_dark()
-    :unwanted(_) | :color => false
+    :unwanted(_) | :reset | :color => false
   }
 }
 
 // An angle that's out of reach, an angle, an effect or a strobe that's missed, or a lamp that's
 // out.
 pub spec fn is_promised(note: Note, shown: Look) -> Bool {
-  note is :out_of_reach(_)
-    or (note is :missed(reading) and reading.meaning != :reset)
-    or (note == :brightness and shown.is_dark())
+  note is :out_of_reach(_) | :missed(_) or (note == :brightness and shown.is_dark())
 }
 
 const level_tolerance = 1_000_000  // One point, in millionths.
@@ -71,7 +69,7 @@ fn note_on(reading: Reading, substitute: Profile, wanted: Look, shown: Look) -> 
     :angle(_) if not substitute.reaches(reading.meaning, reading.amount) => :out_of_reach(reading)
     :angle(_) | :strobe if is_missed => :missed(reading)
     :effect(_) if is_missed and reading.amount != 0 => :missed(reading)
-    :reset => :missed(reading)
+    :reset => :reset
     else => none
   }
 }
@@ -94,7 +92,7 @@ pub spec fn is_accounted_for(
     :angle(_) => wanted.is_dark() or is_shown_or_listed
     :effect(_) => wanted.is_dark() or reading.amount == 0 or is_shown_or_listed
     :strobe => wanted.is_dark() or is_shown_or_listed
-    :reset => notes.has(:missed(reading))
+    :reset => notes.has(:reset)
     :clear | :closed | :brightness | :primary(_) | :color(_) => true
   }
 }
@@ -123,9 +121,9 @@ pub proof fn brief_hides_no_loss(substitute: Profile, wanted: Look, shown: Look)
 pub spec fn is_warranted(note: Note, substitute: Profile, wanted: Look, shown: Look) -> Bool {
   match note {
     :out_of_reach(angle) => wanted.readings.has(angle) and not is_in_reach(angle, substitute)
-    :missed(reading) => wanted.readings.has(reading)
-      and (reading.meaning is :reset
-        or (not wanted.is_dark() and not is_reproduced(reading, shown)))
+    :missed(reading) =>
+      wanted.readings.has(reading) and not wanted.is_dark() and not is_reproduced(reading, shown)
+    :reset => wanted.readings.any(reading => reading.meaning is :reset)
     :unwanted(own) =>
       not wanted.is_dark() and shown.readings.has(own) and is_extra_effect(own, wanted)
     :brightness | :color => not wanted.is_dark()

@@ -50,8 +50,7 @@ test "what the audience would miss is reported, unless the lamp is dark" {
 }
 
 test "a reset is reported, even in the dark" {
-  expect notes_on(touring_spot(), Spot { service: 200, dimmer: 0 })
-    == [:missed(Reading { meaning: :reset, amount: 0 })]
+  expect notes_on(touring_spot(), Spot { service: 200, dimmer: 0 }) == [:reset]
 }
 
 test "a level that can't be matched is reported, and so is a glow that goes out" {
