@@ -36,20 +36,14 @@ pub fn Checklist.add(edit self, cue: Str, lamp: Str, items: [Text], left_out: [T
   }
 }
 
-const flip_item = "flipped over, so any pattern is upside down"
-
-// Words each of a translation's notes, and then any flip that its row reveals.
-pub fn items_for(translation: Translation, reveals_flip: Bool = false) -> List<Text> {
-  claim result.size == translation.notes.size + Int(reveals_flip)
+// Words each of a translation's notes.
+pub fn items_for(translation: Translation) -> List<Text> {
+  claim result.size == translation.notes.size
   claim every i, note in translation.notes {
     result[i] == describe(note, translation.wanted, translation.shown)
   }
 
-  claim if reveals_flip { result[translation.notes.size] == flip_item }
-
-  var items = translation.notes.map(note => describe(note, translation.wanted, translation.shown))
-  if reveals_flip { items.push(flip_item) }
-  items
+  translation.notes.map(note => describe(note, translation.wanted, translation.shown))
 }
 
 // The items that a brief checklist leaves out of a row, given all those of its lamp's previous row.
@@ -221,6 +215,7 @@ fn describe(note: Note, wanted: Look, shown: Look) -> Text {
     :reset => "the reset isn't sent, so do it by hand if it's needed"
     :brightness => "brightness {brightness(wanted)} becomes {brightness(shown)}"
     :color => "color {color(wanted)} becomes {color(shown)}"
+    :flip => "flipped over, so any pattern is upside down"
   }
 }
 

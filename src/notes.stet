@@ -11,6 +11,7 @@ pub type Note =
   | reset                  // a reset, which is never sent
   | brightness
   | color
+  | flip  // the first lit row of a passage that's flipped over
 
 // Rules 4, 5 and 8 in NOTES.md promise these under each cue that they apply to, so even a brief
 // checklist repeats them.
@@ -20,7 +21,7 @@ pub fn Note.is_due_in_every_cue(self, shown: Look) -> Bool {
   match self {
     :out_of_reach(_) | :missed(_) => true
     :brightness => shown.is_dark()
-    :unwanted(_) | :reset | :color => false
+    :unwanted(_) | :reset | :color | :flip => false
   }
 }
 
@@ -33,17 +34,23 @@ pub spec fn is_promised(note: Note, shown: Look) -> Bool {
 const level_tolerance = 1_000_000  // One point, in millionths.
 const color_tolerance = 0.05
 
-pub fn compare(substitute: Profile, wanted: Look, shown: Look) -> List<Note> {
+// A flip lights the same spot, so the looks can't show it, and the caller says where it's revealed.
+pub fn compare(substitute: Profile, wanted: Look, shown: Look, reveals_flip: Bool) -> List<Note> {
   claim every reading in wanted.readings {
     is_accounted_for(reading, substitute, wanted, shown, result)
   }
 
   claim is_beam_accounted_for(wanted, shown, result)
-  claim every note in result { is_warranted(note, substitute, wanted, shown) }
+  claim result.count(note => note is :flip) == Int(reveals_flip)
+  claim every note in result { is_warranted(note, substitute, wanted, shown, reveals_flip) }
 
   var notes = wanted.readings.filter_map(reading => note_on(reading, substitute, wanted, shown))
-  if wanted.is_dark() { return notes }
+  if not wanted.is_dark() { add_notes_on_beam(edit notes, wanted, shown) }
+  if reveals_flip { notes.push(:flip) }
+  notes
+}
 
+fn add_notes_on_beam(edit notes: List<Note>, wanted: Look, shown: Look) {
   if shown.is_dark()
       or distance(percent(shown.level()), percent(wanted.level())) > level_tolerance {
     notes.push(:brightness)
@@ -58,8 +65,6 @@ pub fn compare(substitute: Profile, wanted: Look, shown: Look) -> List<Note> {
       notes.push(:unwanted(reading))
     }
   }
-
-  notes
 }
 
 // Nobody sees a dark lamp's effects. But its reach is checked, since it's moving for a later cue.
@@ -108,8 +113,14 @@ pub spec fn is_beam_accounted_for(wanted: Look, shown: Look, notes: [Note]) -> B
 
 // The notes that a brief checklist never leaves out are enough to account for every angle, effect
 // and strobe, and for a lamp that goes out.
-pub proof fn brief_hides_no_loss(substitute: Profile, wanted: Look, shown: Look) {
-  spec kept = compare(substitute, wanted, shown).filter(note => note.is_due_in_every_cue(shown))
+pub proof fn brief_hides_no_loss(
+  substitute: Profile,
+  wanted: Look,
+  shown: Look,
+  reveals_flip: Bool,
+) {
+  spec kept =
+    compare(substitute, wanted, shown, reveals_flip).filter(note => note.is_due_in_every_cue(shown))
   claim every reading in wanted.readings {
     reading.meaning is :reset or is_accounted_for(reading, substitute, wanted, shown, kept)
   }
@@ -118,7 +129,13 @@ pub proof fn brief_hides_no_loss(substitute: Profile, wanted: Look, shown: Look)
 }
 
 // Whether what a note says is so. Without this, notes on everything would keep the other promises.
-pub spec fn is_warranted(note: Note, substitute: Profile, wanted: Look, shown: Look) -> Bool {
+pub spec fn is_warranted(
+  note: Note,
+  substitute: Profile,
+  wanted: Look,
+  shown: Look,
+  reveals_flip: Bool,
+) -> Bool {
   match note {
     :out_of_reach(angle) => wanted.readings.has(angle) and not is_in_reach(angle, substitute)
     :missed(reading) =>
@@ -127,6 +144,7 @@ pub spec fn is_warranted(note: Note, substitute: Profile, wanted: Look, shown: L
     :unwanted(own) =>
       not wanted.is_dark() and shown.readings.has(own) and is_extra_effect(own, wanted)
     :brightness | :color => not wanted.is_dark()
+    :flip => reveals_flip
   }
 }
 

@@ -82,7 +82,7 @@ fn targets_of(original: Profile, sheet: Sheet, hang: Hang) -> List<Target> {
 }
 
 // There's one new row for each old one, in order, and only its channels have changed. Each of a
-// row's notes is on the checklist, under that row's cue and lamp, and so is a flip that it reveals.
+// row's notes is on the checklist, under that row's cue and lamp.
 // A brief checklist may lack a repeat, unless it's one that's promised under every cue.
 spec fn is_translation(
   original: Profile,
@@ -97,10 +97,10 @@ spec fn is_translation(
     and aims.size == sheet.rows.size
     and every i, row in sheet.rows {
       row.frame.size == original.channel_count
-        and translate(original, substitute, row.frame, aims[i].pose) returns translation
+        and translate(original, substitute, row.frame, aims[i]) returns translation
         and show.cues.rows[i] == Row { ..row, frame: translation.frame }
-        and items_for(translation, aims[i].reveals_flip) returns _
-        and every item in items_for(translation, aims[i].reveals_flip) {
+        and items_for(translation) returns _
+        and every item in items_for(translation) {
           show.checklist.lists(row.cue, row.lamp, item)
             or (show.checklist.is_brief
               and is_repeat(original, substitute, sheet.rows, aims, i, item)
@@ -123,9 +123,9 @@ spec fn is_repeat(
   any before in 0..at {
     is_last_row_of(rows[at].lamp, rows, before, at)
       and rows[before].frame.size == original.channel_count
-      and translate(original, substitute, rows[before].frame, aims[before].pose) returns translation
-      and items_for(translation, aims[before].reveals_flip) returns _
-      and items_for(translation, aims[before].reveals_flip).has(item)
+      and translate(original, substitute, rows[before].frame, aims[before]) returns translation
+      and items_for(translation) returns _
+      and items_for(translation).has(item)
   }
 }
 
@@ -153,7 +153,7 @@ fn translate_sheet(
   claim if succeeds { is_translation(original, substitute, sheet, aims, result) }
   claim if fails {
     any i, row in sheet.rows {
-      not (translate(original, substitute, row.frame, aims[i].pose) returns _)
+      not (translate(original, substitute, row.frame, aims[i]) returns _)
     }
   }
 
@@ -165,9 +165,9 @@ fn translate_sheet(
         any i, row in sheet.rows {
           row.cue == cue
             and row.lamp == lamp
-            and translate(original, substitute, row.frame, aims[i].pose) returns translation
-            and items_for(translation, aims[i].reveals_flip) returns _
-            and items_for(translation, aims[i].reveals_flip).has(item)
+            and translate(original, substitute, row.frame, aims[i]) returns translation
+            and items_for(translation) returns _
+            and items_for(translation).has(item)
             and (not is_brief
               or not is_repeat(original, substitute, sheet.rows, aims, i, item)
               or is_promised_item(translation, item))
@@ -181,13 +181,13 @@ fn translate_sheet(
   spec var listed = List<List<Text>>(), omitted = List<List<Text>>()
   for at, row in sheet.rows {
     invariant listed.size == at and every i, items in listed {
-      translate(original, substitute, sheet.rows[i].frame, aims[i].pose) returns done
-        and items_for(done, aims[i].reveals_flip) returns _
-        and items == items_for(done, aims[i].reveals_flip)
+      translate(original, substitute, sheet.rows[i].frame, aims[i]) returns done
+        and items_for(done) returns _
+        and items == items_for(done)
     }
 
     invariant omitted.size == at and every i, left_out in omitted {
-      translate(original, substitute, sheet.rows[i].frame, aims[i].pose) returns done
+      translate(original, substitute, sheet.rows[i].frame, aims[i]) returns done
         and every item: Text {
           left_out.has(item)
             == (is_brief
@@ -221,7 +221,7 @@ fn translate_sheet(
       }
     }
 
-    translation = translate(original, substitute, row.frame, aims[at].pose) catch e {
+    translation = translate(original, substitute, row.frame, aims[at]) catch e {
       problem = match e {
         UnknownValue(unknown) => no_range_for(unknown)
         CannotGoDark(_) => "it's dark, and the substitute has no way to go dark"
@@ -230,7 +230,7 @@ fn translate_sheet(
       fail refusal(row, problem)
     }
 
-    items = items_for(translation, aims[at].reveals_flip)
+    items = items_for(translation)
     left_out = match latest_items.get(row.lamp) {
       some(previous) => repeats_to_leave_out(translation, previous)
       none => []

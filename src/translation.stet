@@ -5,8 +5,9 @@ import ./blackout {
 }
 import ./encode { encode, has_only_asked_hazards, is_aimed }
 import ./look { Look, asks_for, decode, shows }
-import ./mount { Pose, is_posed }
+import ./mount { is_posed }
 import ./notes { Note, compare, is_accounted_for, is_beam_accounted_for, is_warranted }
+import ./passages { Aim }
 import ./profile { Profile }
 
 pub data Translation { wanted: Look, frame: List<u8>, shown: Look, notes: List<Note> }
@@ -15,7 +16,7 @@ pub fn translate(
   original: Profile,
   substitute: Profile,
   frame: [u8],
-  pose: Pose = Pose {},
+  aim: Aim = Aim {},
 ) -> Translation {
   require frame.size == original.channel_count
 
@@ -23,7 +24,7 @@ pub fn translate(
   claim if succeeds {
     decode(original, frame) returns asked
       and asks_for(original, frame, asked)
-      and is_posed(asked, pose, result.wanted)
+      and is_posed(asked, aim.pose, result.wanted)
       and result.wanted.is_dark() == asked.is_dark()
   }
 
@@ -48,14 +49,20 @@ pub fn translate(
   }
 
   claim if succeeds {
-    every note in result.notes { is_warranted(note, substitute, result.wanted, result.shown) }
+    result.notes.count(note => note is :flip) == Int(aim.reveals_flip)
+  }
+
+  claim if succeeds {
+    every note in result.notes {
+      is_warranted(note, substitute, result.wanted, result.shown, aim.reveals_flip)
+    }
   }
 
   claim if has_blackout(substitute) { fails == not is_described(original, frame) }
 
-  wanted = pose.apply(decode(original, frame))
+  wanted = aim.pose.apply(decode(original, frame))
   encoded = encode(substitute, wanted)
-  notes = compare(substitute, wanted, encoded.look)
+  notes = compare(substitute, wanted, encoded.look, aim.reveals_flip)
   Translation { wanted, frame: encoded.frame, shown: encoded.look, notes }
 }
 

@@ -1,6 +1,6 @@
 import ./lamps { Spot, house_par, house_spot, lamp, one_range_switch, percent_dimmer, touring_spot }
 import ./look { Reading }
-import ./mount { Correction, Mount }
+import ./mount { Correction, Mount, Pose }
 import ./range { Amount }
 
 fn notes_on(substitute: Profile, spot: Spot) -> List<Note> {
@@ -25,11 +25,19 @@ test "an angle is reported as soon as it's out of reach, even in the dark" {
 test "reach goes by the corrected and turned angle, even in the dark" {
   frame = Spot { pan: 0xcccc, dimmer: u8(each(0, 255)) }.frame()  // 162°
   mount = Mount { pan: Correction { offset: 54 } }
-  expect translate(touring_spot(), house_spot(), frame, Pose { mount }).notes
+  expect translate(touring_spot(), house_spot(), frame, Aim { pose: Pose { mount } }).notes
     == [:out_of_reach(angle("pan", 216))]
 
-  turned = translate(touring_spot(), house_spot(), frame, Pose { mount, half_turns: -2 })
+  pose = Pose { mount, half_turns: -2 }
+  turned = translate(touring_spot(), house_spot(), frame, Aim { pose })
   expect turned.notes == [] and turned.shown.readings[2].passes_for(angle("pan", -144))
+}
+
+test "a row that reveals a flip has that as its last note" {
+  (frame, pose) = (Spot { magenta: 255 }.frame(), Pose { half_turns: -1 })
+  expect translate(touring_spot(), house_spot(), frame, Aim { pose }).notes == [:color]
+  expect translate(touring_spot(), house_spot(), frame, Aim { pose, reveals_flip: true }).notes
+    == [:color, :flip]
 }
 
 test "a lamp that doesn't move reaches no angle" {
