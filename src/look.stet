@@ -125,8 +125,6 @@ pub fn Look.blocks(self, primary: Primary) -> Bool {
 
 // A lamp is dark when something stops each of the three primaries.
 pub fn Look.is_dark(self) -> Bool {
-  claim if @readings.any(reading => reading.meaning is :closed) { result }
-  claim if @readings.has(Reading { meaning: :brightness, amount: 0 }) { result }
   claim result == every primary: Primary {
     any reading in @readings {
       reading.meaning is :closed
