@@ -7,13 +7,22 @@ import ./profile { Profile }
 import ./range { Amount, Meaning, Number, Primary, distance }
 import ./translation { Translation }
 
-// For each cue, its items and the lamps that each applies to, all in the order they were added.
-// An item that's left out keeps its place, with no lamp, so that leaving it out moves nothing else.
-pub type Checklist { pub readonly is_brief: Bool, cues: Map<Text, Map<Text, Set<Text>>> = Map() }
+pub type Checklist {
+  pub readonly is_brief: Bool,
+
+  // For each cue, its items and the lamps that each applies to, all in the order they were added.
+  // An item that's left out keeps its place, with no lamp, so that leaving it out moves nothing
+  // else.
+  cues: Map<Text, Map<Text, Set<Text>>> = Map(),
+
+  // The items of each lamp's latest row, listed or not. Only a brief checklist keeps them.
+  latest_items: Map<Text, List<Text>> = Map(),
+}
 
 pub fn Checklist.new(is_brief: Bool) -> Checklist {
   claim result.is_brief == is_brief
   claim every cue: Text, lamp: Text, item: Text { not result.lists(cue, lamp, item) }
+  claim every lamp: Text, item: Text { not result.remembers(lamp, item) }
 
   Checklist { is_brief }
 }
@@ -22,7 +31,44 @@ pub spec fn Checklist.lists(self, cue: Str, lamp: Str, item: Str) -> Bool {
   @cues.get(cue) is some(items) and items.get(item) is some(lamps) and lamps.has(lamp)
 }
 
-pub fn Checklist.add(edit self, cue: Str, lamp: Str, items: [Text], left_out: [Text] = []) {
+pub spec fn Checklist.remembers(self, lamp: Str, item: Text) -> Bool {
+  @latest_items.get(lamp) is some(items) and items.has(item)
+}
+
+// Lists a row's items under its cue and lamp. A brief checklist leaves out those that the lamp's
+// previous row had, unless they're promised in every cue.
+pub fn Checklist.add_row(edit self, cue: Str, lamp: Str, translation: Translation) {
+  claim @is_brief == old @is_brief
+  claim items_for(translation) returns _
+  claim every c: Text, l: Text, item: Text {
+    @lists(c, l, item)
+      == ((old self).lists(c, l, item)
+        or (c == cue
+          and l == lamp
+          and items_for(translation).has(item)
+          and (not (old self).remembers(lamp, item) or is_promised_item(translation, item))))
+  }
+
+  claim every l: Text, item: Text {
+    @remembers(l, item)
+      == if @is_brief and l == lamp {
+        items_for(translation).has(item)
+      } else {
+        (old self).remembers(l, item)
+      }
+  }
+
+  items = items_for(translation)
+  left_out = match @latest_items.get(lamp) {
+    some(previous) => repeats_to_leave_out(translation, previous)
+    none => []
+  }
+
+  @add(cue, lamp, items, left_out)
+  if @is_brief { @latest_items[lamp] = items }
+}
+
+fn Checklist.add(edit self, cue: Str, lamp: Str, items: [Text], left_out: [Text]) {
   // It gains the items that aren't left out under this cue and lamp, and nothing else changes.
   claim every c: Text, l: Text, item: Text {
     @lists(c, l, item)
@@ -47,7 +93,7 @@ pub fn items_for(translation: Translation) -> List<Text> {
 }
 
 // The items that a brief checklist leaves out of a row, given all those of its lamp's previous row.
-pub fn repeats_to_leave_out(translation: Translation, previous: [Text]) -> List<Text> {
+fn repeats_to_leave_out(translation: Translation, previous: [Text]) -> List<Text> {
   claim every item: Text {
     result.has(item) == (previous.has(item) and not is_promised_item(translation, item))
   }
@@ -59,6 +105,7 @@ pub fn repeats_to_leave_out(translation: Translation, previous: [Text]) -> List<
 }
 
 pub spec fn is_promised_item(translation: Translation, item: Text) -> Bool {
+  opaque
   any note in translation.notes {
     is_promised(note, translation.shown)
       and describe(note, translation.wanted, translation.shown) returns _

@@ -1,7 +1,7 @@
 // Translates between generated lamps, with any mix of ranges on any control, and judges the new
 // bytes with a plain model. The model calls none of the program's decoding.
 import ./blackout { CannotGoDark }
-import ./checklist { Checklist, items_for }
+import ./checklist { Checklist }
 import ./notes { Note }
 import ./profile { Control, Profile }
 import ./range { Amount, Filter, Meaning, Range }
@@ -181,7 +181,7 @@ test "the new bytes keep the rules, and every difference is noted" (
     == before.pans.count(pan => pan.abs() > reach)
 
   var checklist = Checklist.new(is_brief: false)
-  checklist.add("7", "a", items_for(translation))
+  checklist.add_row("7", "a", translation)
   expect checklist.text(original, substitute).lines().count(line => line == "Cue 7")
     == min(notes.size, 1)
 

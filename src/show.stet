@@ -1,13 +1,13 @@
 // Translates a whole show.
 import ./blackout { CannotGoDark }
-import ./checklist { Checklist, is_promised_item, items_for, repeats_to_leave_out }
+import ./checklist { Checklist, is_promised_item, items_for }
 import ./cue_sheet { InvalidSheet, Row, Sheet }
 import ./half_turns { Target }
 import ./hang_sheet { Hang }
 import ./look { UnknownValue, decode }
 import ./passages { Aim, plan }
 import ./profile { Profile }
-import ./translation { translate }
+import ./translation { Translation, translate }
 
 pub data Show { cues: Sheet, checklist: Checklist }
 
@@ -81,9 +81,8 @@ fn targets_of(original: Profile, sheet: Sheet, hang: Hang) -> List<Target> {
   })
 }
 
-// There's one new row for each old one, in order, and only its channels have changed. Each of a
-// row's notes is on the checklist, under that row's cue and lamp.
-// A brief checklist may lack a repeat, unless it's one that's promised under every cue.
+// There's one new row for each old one, in order, and only its channels have changed. The checklist
+// has just the items that are due, each under its own row's cue and lamp.
 spec fn is_translation(
   original: Profile,
   substitute: Profile,
@@ -95,37 +94,80 @@ spec fn is_translation(
     and show.cues.channel_count == substitute.channel_count
     and show.cues.rows.size == sheet.rows.size
     and aims.size == sheet.rows.size
-    and every i, row in sheet.rows {
-      row.frame.size == original.channel_count
-        and translate(original, substitute, row.frame, aims[i]) returns translation
-        and show.cues.rows[i] == Row { ..row, frame: translation.frame }
-        and items_for(translation) returns _
-        and every item in items_for(translation) {
-          show.checklist.lists(row.cue, row.lamp, item)
-            or (show.checklist.is_brief
-              and is_repeat(original, substitute, sheet.rows, aims, i, item)
-              and not is_promised_item(translation, item))
-        }
-    }
+    and (every i, row in sheet.rows {
+      becomes(original, substitute, row, aims[i], show.cues.rows[i])
+    })
+    and lists_what_is_due(original, substitute, sheet.rows, aims, sheet.rows.size, show.checklist)
 }
 
-// Whether the previous row of this row's lamp has the item, listed or not.
-spec fn is_repeat(
+// The row translates into the new one, and its notes can be worded.
+spec fn becomes(original: Profile, substitute: Profile, row: Row, aim: Aim, new_row: Row) -> Bool {
+  row.frame.size == original.channel_count
+    and translate(original, substitute, row.frame, aim) returns translation
+    and new_row == Row { ..row, frame: translation.frame }
+    and items_for(translation) returns _
+}
+
+spec fn lists_what_is_due(
+  original: Profile,
+  substitute: Profile,
+  rows: [Row],
+  aims: [Aim],
+  end: Int,
+  checklist: Checklist,
+) -> Bool {
+  require end <= rows.size and aims.size == rows.size
+
+  every cue: Text, lamp: Text, item: Text {
+    checklist.lists(cue, lamp, item) == any i in 0..end {
+      rows[i].cue == cue
+        and rows[i].lamp == lamp
+        and is_due(original, substitute, rows, aims, i, item, checklist.is_brief)
+    }
+  }
+}
+
+// Each of a row's items is due, except that a brief checklist has no repeat but a promised one.
+spec fn is_due(
   original: Profile,
   substitute: Profile,
   rows: [Row],
   aims: [Aim],
   at: Int,
   item: Text,
+  is_brief: Bool,
 ) -> Bool {
   require 0 <= at < rows.size and aims.size == rows.size
 
-  any before in 0..at {
-    is_last_row_of(rows[at].lamp, rows, before, at)
-      and rows[before].frame.size == original.channel_count
-      and translate(original, substitute, rows[before].frame, aims[before]) returns translation
-      and items_for(translation) returns _
-      and items_for(translation).has(item)
+  has_item(original, substitute, rows[at], aims[at], item)
+    and (not is_brief
+      or not had_item_last(original, substitute, rows, aims, at, rows[at].lamp, item)
+      or (translate(original, substitute, rows[at].frame, aims[at]) returns translation
+        and is_promised_item(translation, item)))
+}
+
+// Whether one of the row's notes is worded as this item.
+spec fn has_item(original: Profile, substitute: Profile, row: Row, aim: Aim, item: Text) -> Bool {
+  row.frame.size == original.channel_count
+    and translate(original, substitute, row.frame, aim) returns translation
+    and items_for(translation) returns _
+    and items_for(translation).has(item)
+}
+
+// Whether the lamp's last row before the end has the item, listed or not.
+spec fn had_item_last(
+  original: Profile,
+  substitute: Profile,
+  rows: [Row],
+  aims: [Aim],
+  end: Int,
+  lamp: Text,
+  item: Text,
+) -> Bool {
+  require end <= rows.size and aims.size == rows.size
+
+  any at in 0..end {
+    is_last_row_of(lamp, rows, at, end) and has_item(original, substitute, rows[at], aims[at], item)
   }
 }
 
@@ -157,89 +199,28 @@ fn translate_sheet(
     }
   }
 
-  // Nothing is listed under a cue or a lamp that it doesn't belong to, and a brief checklist lists
-  // no repeat but a promised one.
-  claim if succeeds {
-    every cue: Text, lamp: Text, item: Text {
-      if result.checklist.lists(cue, lamp, item) {
-        any i, row in sheet.rows {
-          row.cue == cue
-            and row.lamp == lamp
-            and translate(original, substitute, row.frame, aims[i]) returns translation
-            and items_for(translation) returns _
-            and items_for(translation).has(item)
-            and (not is_brief
-              or not is_repeat(original, substitute, sheet.rows, aims, i, item)
-              or is_promised_item(translation, item))
-        }
-      }
-    }
-  }
-
   var rows = List<Row>(), checklist = Checklist.new(is_brief)
-  var latest_items = Map<Text, List<Text>>()  // by lamp, and only for a brief checklist
-  spec var listed = List<List<Text>>(), omitted = List<List<Text>>()
   for at, row in sheet.rows {
-    invariant listed.size == at and every i, items in listed {
-      translate(original, substitute, sheet.rows[i].frame, aims[i]) returns done
-        and items_for(done) returns _
-        and items == items_for(done)
+    invariant rows.size == at and every i, new_row in rows {
+      becomes(original, substitute, sheet.rows[i], aims[i], new_row)
     }
 
-    invariant omitted.size == at and every i, left_out in omitted {
-      translate(original, substitute, sheet.rows[i].frame, aims[i]) returns done
-        and every item: Text {
-          left_out.has(item)
-            == (is_brief
-              and is_repeat(original, substitute, sheet.rows, aims, i, item)
-              and not is_promised_item(done, item))
-        }
+    invariant checklist.is_brief == is_brief
+    invariant lists_what_is_due(original, substitute, sheet.rows, aims, at, checklist)
+    invariant every lamp: Text, item: Text {
+      checklist.remembers(lamp, item)
+        == (is_brief and had_item_last(original, substitute, sheet.rows, aims, at, lamp, item))
     }
 
-    invariant every i, items in listed {
-      every item in items {
-        omitted[i].has(item) or checklist.lists(sheet.rows[i].cue, sheet.rows[i].lamp, item)
-      }
+    translation = translate_row(original, substitute, row, aims[at])
+    spec before = checklist
+    checklist.add_row(row.cue, row.lamp, translation)
+    prove every item: Text {
+      is_due(original, substitute, sheet.rows, aims, at, item, is_brief)
+        == (items_for(translation).has(item)
+          and (not before.remembers(row.lamp, item) or is_promised_item(translation, item)))
     }
 
-    invariant every cue: Text, lamp: Text, item: Text {
-      if checklist.lists(cue, lamp, item) {
-        any i in 0..at {
-          sheet.rows[i].cue == cue
-            and sheet.rows[i].lamp == lamp
-            and listed[i].has(item)
-            and not omitted[i].has(item)
-        }
-      }
-    }
-
-    invariant checklist.is_brief == is_brief and (is_brief or latest_items.is_empty())
-    invariant not is_brief or every i in 0..at { latest_items.has(sheet.rows[i].lamp) }
-    invariant every lamp, items in latest_items {
-      any last in 0..at {
-        is_last_row_of(lamp, sheet.rows, last, at) and items == listed[last]
-      }
-    }
-
-    translation = translate(original, substitute, row.frame, aims[at]) catch e {
-      problem = match e {
-        UnknownValue(unknown) => no_range_for(unknown)
-        CannotGoDark(_) => "it's dark, and the substitute has no way to go dark"
-      }
-
-      fail refusal(row, problem)
-    }
-
-    items = items_for(translation)
-    left_out = match latest_items.get(row.lamp) {
-      some(previous) => repeats_to_leave_out(translation, previous)
-      none => []
-    }
-
-    checklist.add(row.cue, row.lamp, items, left_out)
-    spec listed += [items]
-    spec omitted += [left_out]
-    if is_brief { latest_items[row.lamp] = items }
     rows.push(Row { ..row, frame: translation.frame })
   }
 
@@ -250,6 +231,25 @@ fn translate_sheet(
   }
 
   Show { cues: translated, checklist }
+}
+
+// Like `translate`, but a failure names the row.
+fn translate_row(original: Profile, substitute: Profile, row: Row, aim: Aim) -> Translation {
+  proved require row.frame.size == original.channel_count
+  claim if translate(original, substitute, row.frame, aim) returns translation {
+    succeeds and identical(result, translation)
+  } else {
+    fails
+  }
+
+  translate(original, substitute, row.frame, aim) catch e {
+    problem = match e {
+      UnknownValue(unknown) => no_range_for(unknown)
+      CannotGoDark(_) => "it's dark, and the substitute has no way to go dark"
+    }
+
+    fail refusal(row, problem)
+  }
 }
 
 fn no_range_for(unknown: UnknownValue) -> Text {
