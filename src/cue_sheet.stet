@@ -12,7 +12,7 @@ pub fn read(text: Str, channel_count: Size) -> Sheet {
 
   // A row of headings never becomes a cue.
   claim if succeeds {
-    every i in 1..cells_in(text).size { not has_headings(cells_in(text)[i], channel_count) }
+    every i in 1..cells_in(text).size { not names_every_column(cells_in(text)[i], channel_count) }
   }
 
   // So no old channel's column is carried along beside the new ones.
@@ -20,55 +20,42 @@ pub fn read(text: Str, channel_count: Size) -> Sheet {
     every heading in result.label_headings { heading.trim().to_int() is none }
   }
 
-  var is_below_headings = false
-  {
-    var reader = csv.named_reader(text, ',')
-    columns = Columns.of(reader.names, channel_count)
-    is_below_headings = true
-    var rows = List<Row>()
-    spec table = cells_in(text)
-    while reader.next() {
-      invariant table.size > rows.size and table[0] == reader.names.map(name => name.bytes)
-      invariant csv.table_of(reader.remaining(), ',') == table[rows.size + 1..]
-      invariant reader.separator_byte() == ','
-        and not reader.is_exact()
-        and columns.fits(reader.names, channel_count)
-      invariant every i, row in rows {
-        row.frame.size == channel_count
-          and columns.gives(row, table[i + 1])
-          and not has_headings(table[i + 1], channel_count)
-      }
-
-      if is_heading_row(reader.row, channel_count) { fail repeated_headings(reader.line) }
-      rows.push(columns.read_row(reader.row, reader.line))
+  var reader = csv.named_reader(text, ',') catch e { fail InvalidSheet { reason: "{e}" } }
+  columns = Columns.of(reader.names, channel_count)
+  var rows = List<Row>()
+  spec table = cells_in(text)
+  while next_row(edit reader, text, channel_count) {
+    invariant table.size > rows.size and table[0] == reader.names.map(name => name.bytes)
+    invariant csv.table_of(reader.remaining(), ',') == table[rows.size + 1..]
+    invariant reader.separator_byte() == ','
+      and not reader.is_exact()
+      and columns.fits(reader.names, channel_count)
+    invariant every i, row in rows {
+      row.frame.size == channel_count
+        and columns.gives(row, table[i + 1])
+        and not names_every_column(table[i + 1], channel_count)
     }
 
-    Sheet { label_headings: columns.labels.map(at => reader.names[at]), channel_count, rows }
-  } catch csv.ParseError(e) {
-    if is_below_headings and starts_another_file(text, e.line, channel_count) {
-      fail repeated_headings(e.line)
-    }
+    rows.push(columns.read_row(reader.row, reader.line))
+  }
 
+  Sheet { label_headings: columns.labels.map(at => reader.names[at]), channel_count, rows }
+}
+
+// Moves to the next row, or returns false at the end. It refuses a row that repeats the headings,
+// whether or not that's valid CSV where it stands.
+fn next_row(edit reader: csv.Reader, text: Str, channel_count: Size) -> Bool {
+  has_row = reader.next() catch e {
+    if starts_another_file(text, e.line, channel_count) { fail repeated_headings(e.line) }
     fail InvalidSheet { reason: "{e}" }
   }
+
+  if has_row and is_heading_row(reader.row, channel_count) { fail repeated_headings(reader.line) }
+  has_row
 }
 
 fn repeated_headings(line: Int) -> InvalidSheet {
   InvalidSheet { reason: "line {line}: this row repeats the headings" }
-}
-
-fn is_heading_row(cells: [Text], channel_count: Size) -> Bool {
-  claim result == has_headings(cells.map(cell => cell.bytes), channel_count)
-
-  has_name(cells, "cue")
-    and has_name(cells, "lamp")
-    and channel_headings(channel_count).all(number => has_name(cells, number))
-}
-
-fn has_name(cells: [Text], name: Str) -> Bool {
-  claim result == has_heading(cells.map(cell => cell.bytes), name)
-
-  cells.any(cell => cell.trim().trim_prefix("\u{feff}").trim().equals_no_case_ascii(name))
 }
 
 // A second file's headings aren't a valid row of the first if they have more or fewer cells, or a
@@ -77,6 +64,21 @@ fn starts_another_file(text: Str, line: Size, channel_count: Size) -> Bool {
   rest = text.split('\n').list()[line - 1..].join("\n")
   var reader = csv.reader(rest, ',')
   (reader.next() catch _ { false }) and is_heading_row(reader.row, channel_count)
+}
+
+fn is_heading_row(cells: [Text], channel_count: Size) -> Bool {
+  claim result == names_every_column(cells.map(cell => cell.bytes), channel_count)
+
+  contains_word(cells, "cue")
+    and contains_word(cells, "lamp")
+    and channel_headings(channel_count).all(number => contains_word(cells, number))
+}
+
+// Whether a whole cell is this word, apart from case, spaces and a byte-order mark.
+fn contains_word(cells: [Text], word: Str) -> Bool {
+  claim result == some_cell_spells(cells.map(cell => cell.bytes), word)
+
+  cells.any(cell => cell.trim().trim_prefix("\u{feff}").trim().equals_no_case_ascii(word))
 }
 
 type Cells = List<List<u8>>
@@ -94,13 +96,13 @@ spec fn is_read_from(sheet: Sheet, text: [u8]) -> Bool {
       and has_cell(headings, cells, "lamp", row.lamp)
       and every channel, value in row.frame {
         any at, heading in headings {
-          is_headed(heading, signed_decimal(channel + 1))
+          spells(heading, signed_decimal(channel + 1))
             and cells.get(at) is some(cell)
             and cell.trim().parse_digits(10) == Int(value)
         }
       }
       and every at, heading in headings {
-        (any channel in 0..sheet.channel_count { is_headed(heading, signed_decimal(channel + 1)) })
+        (any channel in 0..sheet.channel_count { spells(heading, signed_decimal(channel + 1)) })
           or any k, label in row.labels {
             sheet.label_headings.get(k) is some(kept)
               and kept == heading
@@ -113,20 +115,20 @@ spec fn is_read_from(sheet: Sheet, text: [u8]) -> Bool {
 
 spec fn has_cell(headings: [List<u8>], cells: [List<u8>], name: [u8], value: [u8]) -> Bool {
   any at, heading in headings {
-    is_headed(heading, name) and cells.get(at) is some(cell) and cell.trim() == value
+    spells(heading, name) and cells.get(at) is some(cell) and cell.trim() == value
   }
 }
 
-spec fn is_headed(heading: [u8], name: [u8]) -> Bool { heading.trim().equals_no_case_ascii(name) }
+spec fn spells(cell: [u8], word: [u8]) -> Bool { cell.trim().equals_no_case_ascii(word) }
 
-spec fn has_headings(cells: [List<u8>], channel_count: Int) -> Bool {
-  has_heading(cells, "cue")
-    and has_heading(cells, "lamp")
-    and every channel in 0..channel_count { has_heading(cells, signed_decimal(channel + 1)) }
+spec fn names_every_column(cells: [List<u8>], channel_count: Int) -> Bool {
+  some_cell_spells(cells, "cue")
+    and some_cell_spells(cells, "lamp")
+    and every channel in 0..channel_count { some_cell_spells(cells, signed_decimal(channel + 1)) }
 }
 
-spec fn has_heading(cells: [List<u8>], name: [u8]) -> Bool {
-  any cell in cells { is_headed(csv.without_bom(cell.trim(), true), name) }
+spec fn some_cell_spells(cells: [List<u8>], word: [u8]) -> Bool {
+  any cell in cells { spells(csv.without_bom(cell.trim(), true), word) }
 }
 
 // Where each thing is in a row.
@@ -134,12 +136,12 @@ type Columns { cue: Int, lamp: Int, labels: List<Int>, channels: List<Int> }
 
 spec fn Columns.fits(self, headings: [Text], channel_count: Int) -> Bool {
   0 <= @cue < headings.size
-    and is_headed(headings[@cue], "cue")
+    and spells(headings[@cue], "cue")
     and 0 <= @lamp < headings.size
-    and is_headed(headings[@lamp], "lamp")
+    and spells(headings[@lamp], "lamp")
     and @channels.size == channel_count
     and every channel, at in @channels {
-      0 <= at < headings.size and is_headed(headings[at], signed_decimal(channel + 1))
+      0 <= at < headings.size and spells(headings[at], signed_decimal(channel + 1))
     }
     and every at in @labels { 0 <= at < headings.size }
     and every at in 0..headings.size { @channels.has(at) or @labels.has(at) }
@@ -187,7 +189,7 @@ fn channel_headings(count: Size) -> List<Text> { List.filled_by(count, channel =
 
 fn find_column(headings: [Text], name: Str) -> Int {
   claim if succeeds {
-    0 <= result < headings.size and is_headed(headings[result], name)
+    0 <= result < headings.size and spells(headings[result], name)
   }
 
   found = headings.map(heading => heading.trim().equals_no_case_ascii(name))
