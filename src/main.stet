@@ -66,28 +66,29 @@ fn refuse_to_overwrite(input: cli.File, out: Path) {
   }
 
   for output in [cues_path(out), checklist_path(out)] {
-    is_input = io.is_same_file(input.path(), output) catch e {
-      // If that's a link that can't be followed, the user should still hear why it has to stay.
-      refuse_lone_cues(out)
-      fail Failure.cannot_start(e.unquoted())
-    }
-
-    if is_input {
+    if io.is_same_file(input.path(), output) {
       fail Failure.cannot_start("{input} would be overwritten, so choose another folder")
     }
   }
 }
 
-// No run leaves cues.csv without a checklist, so such a file is the user's own.
-fn refuse_lone_cues(out: Path) {
+fn refuse_to_overwrite_inputs(options: Options, out: Path) {
+  refuse_to_overwrite(options.original, out)
+  refuse_to_overwrite(options.substitute, out)
+  refuse_to_overwrite(options.cues, out)
+  if options.hang is some(file) { refuse_to_overwrite(file, out) }
+}
+
+// Why the folder's cues.csv has to stay, if it does. No run leaves that without a checklist, so
+// such a file is the user's own.
+fn reason_to_keep_cues(out: Path) -> Text? {
   is_lone = (io.exists(cues_path(out)) and not io.exists(checklist_path(out))) catch e {
-    fail Failure.cannot_start(e.unquoted())
+    return e.unquoted()
   }
 
-  if is_lone {
-    problem = "has no checklist.txt beside it and would be overwritten"
-    fail Failure.cannot_start("{cues_path(out).display()} {problem}, so choose another folder")
-  }
+  if not is_lone { return none }
+  problem = "has no checklist.txt beside it and would be overwritten"
+  "{cues_path(out).display()} {problem}, so choose another folder"
 }
 
 // The old cues go first and the new ones come last. So wherever a run stops, cues.csv is never
@@ -116,7 +117,7 @@ fn save(out: Path, cues: Str, checklist: Str) {
 
   io.make_folders(out)
   _lock = io.lock("{out}/")
-  refuse_lone_cues(out)
+  if reason_to_keep_cues(out) is some(reason) { fail Failure.cannot_start(reason) }
   io.remove(cues_path(out))
   io.remove(checklist_path(out))
   io.save(checklist_path(out), checklist)
@@ -161,10 +162,12 @@ fn run(options: Options) {
   }
 
   out = options.out.path()
-  refuse_to_overwrite(options.original, out)
-  refuse_to_overwrite(options.substitute, out)
-  refuse_to_overwrite(options.cues, out)
-  if options.hang is some(file) { refuse_to_overwrite(file, out) }
+  refuse_to_overwrite_inputs(options, out) catch io.Error(e) {
+    // The run is refused either way. If cues.csv is a link that can't be followed, why it has to
+    // stay is the more useful message.
+    fail Failure.cannot_start(reason_to_keep_cues(out) else e.unquoted())
+  }
+
   save(out, show.cues.text(), show.checklist.text(original, substitute)) catch io.Error(e) {
     fail Failure.write_failed(e.unquoted())
   }
