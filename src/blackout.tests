@@ -1,33 +1,32 @@
 // The exact values that a dark cue gets, on each kind of substitute.
 import ./lamps {
-  dimmer, emitters, glow, house_par, lamp, one_range_switch, par, shutter, switch, touring_spot,
-  wash,
+  Spot, dimmer, emitters, glow, house_par, house_spot, lamp, one_range_switch, par, shutter, switch,
+  touring_spot, wash,
 }
 import ./translation { translate }
 
 const shut_glow = "<closed from='0' to='9'/><brightness from='10' to='255' start='5' end='100'/>"
 
-fn frame_for(original: Profile, substitute: Profile, frame: [u8]) -> List<u8> {
-  translate(original, substitute, frame).frame
-}
-
-test "a blinder's two dimmers both go out" {
-  translation = translate(lamp([dimmer]), lamp([dimmer, dimmer]), [0])
-  expect translation.frame == [0, 0] and translation.notes == []
-}
-
-test "each of several dimmers stops the light if it can, whatever made the cue dark" {
-  (original, substitute) =
-    (lamp([dimmer, shutter]), lamp([shutter, dimmer, shut_glow, switch, glow]))
-  expect frame_for(original, substitute, [0, 100]) == [109, 0, 0, 0, 255]
-  expect frame_for(original, substitute, [255, 0]) == [0, 0, 0, 0, 255]
-  expect frame_for(original, substitute, [51, 100]) == [109, 51, 255, 1, 255]
-}
-
 const scanner = """
   <closed from='0' to='9'/><brightness from='10' to='199' start='0' end='100'/>
   <reset from='200' to='255'/>
   """
+
+const white = "<effect name='white' from='0' to='255' start='0' end='100'/>"
+
+const gobos = """
+  <open from='0' to='9'/><effect name='leaves' from='10' to='19'/><closed from='20' to='255'/>
+  """
+
+fn frame_for(original: Profile, substitute: Profile, frame: [u8]) -> List<u8> {
+  translate(original, substitute, frame).frame
+}
+
+fn from_spot(substitute: Profile, spot: Spot) -> List<u8> {
+  frame_for(touring_spot(), substitute, spot.frame())
+}
+
+// What makes a cue dark in the original.
 
 test "a dimmer's control that's closed or on a reset takes the dimmer down and closes the shutter" {
   (original, spot) = (lamp([scanner]), lamp([dimmer, shutter]))
@@ -64,6 +63,85 @@ test "a reset on another control, or an idle dimmer or shutter, is still lit" {
   expect frame_for(original, lamp([dimmer, shutter]), [10, each(u8(0), 1)]) == [255, 109]
 }
 
+// What a dark cue keeps.
+
+test "a dark cue still sets the angles for the next one" {
+  dark = each(Spot { dimmer: 0 }, Spot { shutter: 0 })
+  expect from_spot(house_spot(), Spot { ..dark, pan: 0xcccc, tilt: 0x3333 })[3..7]
+    == [0xf3, 0xde, 0x32, 0x40]
+}
+
+test "a dark cue still sets the color for the next one" {
+  expect from_spot(house_spot(), Spot { dimmer: 0, magenta: 255, yellow: 255 })[7] == 29
+}
+
+// Following the shutter, and stopping the beam.
+
+test "a fade to black stays a fade, and a snap stays a snap" {
+  expect from_spot(house_spot(), Spot { dimmer: 0 })[..3] == [228, 0, 0]
+  expect from_spot(house_spot(), Spot { shutter: 0 })[..3] == [14, 255, 255]
+}
+
+test "the shutter closes, and not a wheel or a dimmer that's listed before it" {
+  spot = lamp([gobos, dimmer, shutter])
+  translation = translate(spot, spot, [15, 255, 0])
+  expect translation.frame == [14, 255, 0] and translation.notes == []
+
+  both = lamp([scanner, shutter])
+  expect frame_for(both, both, [199, 0]) == [199, 0]
+}
+
+test "with no plain shutter, a dimmer's control closes before a wheel" {
+  spot = lamp([gobos, dimmer, shutter])
+  expect frame_for(spot, lamp([gobos, scanner]), [15, 255, 0]) == [14, 0]
+  expect frame_for(spot, lamp([gobos, dimmer]), [15, 255, 0]) == [137, 255]
+}
+
+test "a dark lamp stays dark, by whatever the substitute has" {
+  spot =
+    each(Spot { dimmer: 0 }, Spot { shutter: 0 }, Spot { cyan: 255, magenta: 255, yellow: 255 })
+  expect from_spot(lamp(["<brightness from='0' to='255' start='100' end='0'/>"]), spot) == [255]
+  expect from_spot(lamp([shutter]), spot) == [0]
+  expect from_spot(house_par(), spot) == [0, 0, 0]
+
+  expect from_spot(lamp([glow, shutter]), spot)[1] == 0
+  expect from_spot(lamp([glow]), spot) fails CannotGoDark {}
+}
+
+test "a wheel's black slot is a blackout" {
+  wheel = lamp(["<open from='0' to='0'/><color name='blank' rgb='#000000' from='1' to='1'/>"])
+  expect from_spot(wheel, Spot { dimmer: 0 }) == [1]
+  expect from_spot(wheel, Spot {}) == [0]
+}
+
+test "a lamp whose primaries all rise fades to black with its shutter open" {
+  spot = lamp([dimmer, shutter])
+  expect frame_for(spot, par([shutter]), [0, 100]) == [0, 0, 0, 109]
+  expect frame_for(spot, par([shutter]), [0, 0]) == [0, 0, 0, 0]
+}
+
+test "behind a dimmer that stops at 20%, the shutter closes and the primaries stay up" {
+  gate = "<closed from='0' to='9'/><open from='10' to='255'/>"
+  weak = "<brightness from='0' to='255' start='20' end='100'/>"
+  translation = translate(lamp([dimmer]), lamp([gate] + emitters + [weak]), [0])
+  expect translation.frame == [0, 255, 255, 255, 0] and translation.notes == []
+}
+
+// Taking the dimmers out.
+
+test "a blinder's two dimmers both go out" {
+  translation = translate(lamp([dimmer]), lamp([dimmer, dimmer]), [0])
+  expect translation.frame == [0, 0] and translation.notes == []
+}
+
+test "each of several dimmers stops the light if it can, whatever made the cue dark" {
+  (original, substitute) =
+    (lamp([dimmer, shutter]), lamp([shutter, dimmer, shut_glow, switch, glow]))
+  expect frame_for(original, substitute, [0, 100]) == [109, 0, 0, 0, 255]
+  expect frame_for(original, substitute, [255, 0]) == [0, 0, 0, 0, 255]
+  expect frame_for(original, substitute, [51, 100]) == [109, 51, 255, 1, 255]
+}
+
 test "a blackout by red, green and blue takes the dimmer down behind the flags" {
   translation = translate(house_par(), wash([dimmer]), [0, 0, 0])
   expect translation.frame == [0, 255, 255, 255] and translation.notes == []
@@ -82,6 +160,12 @@ test "so does a black slot, or two filters with no color in common" {
 
   frame = each([u8(51), 1, 0], [u8(51), 0, 1])
   expect frame_for(wheels, wash([dimmer]), frame) == [0, 255, 255, 255]
+}
+
+test "even on the same lamp, closed flags take the dimmer down" {
+  spot = Spot { dimmer: 1, shutter: 0, cyan: 255, magenta: 255, yellow: 255 }
+  translation = translate(touring_spot(), touring_spot(), spot.frame())
+  expect translation.frame[4..9] == [0, 0, 255, 255, 255] and translation.notes == []
 }
 
 test "behind the flags, a dimmer goes out only if it fades to 0 or is the shutter" {
@@ -113,7 +197,33 @@ test "a switch that's one range takes a lit cue's level, but stays on in a black
   expect dark.frame == [1, 0, 0, 0] and dark.notes == []
 }
 
-const white = "<effect name='white' from='0' to='255' start='0' end='100'/>"
+// Backing up the flags.
+
+test "the shutter closes behind the flags, unless a dimmer is out" {
+  translation = translate(lamp([dimmer]), wash([shutter]), [0])
+  expect translation.frame == [0, 255, 255, 255] and translation.notes == []
+  expect frame_for(house_par(), wash([shutter, glow]), [0, 0, 0]) == [0, 255, 255, 255, 255]
+  expect frame_for(house_par(), wash([shutter, switch]), [0, 0, 0]) == [0, 1, 255, 255, 255]
+
+  expect frame_for(house_par(), wash([shutter, dimmer]), [0, 0, 0]) == [109, 0, 255, 255, 255]
+  expect frame_for(lamp([dimmer]), wash([shutter, switch]), [0]) == [109, 0, 255, 255, 255]
+  expect frame_for(lamp([dimmer]), wash([shutter]), [1]) == [109, 254, 254, 254]
+}
+
+test "a flag may fall in steps" {
+  (first, second, gate) = each(
+    ("red start='100' end='100'", "red start='0' end='0'", 0),
+    ("open", "red start='0' end='0'", 0),
+    ("red start='0' end='0'", "red start='100' end='100'", 109),
+    ("red start='0' end='0'", "open", 109),
+    ("idle", "red start='0' end='100'", 109),
+  )
+  red = "<{first} from='0' to='9'/><{second} from='10' to='19'/>"
+  expect frame_for(lamp([dimmer]), lamp([shutter, red, emitters[1], emitters[2]]), [0])[0]
+    == u8(gate)
+}
+
+// Taking the effects out.
 
 test "white goes out with the primaries, where the show's dimmer or shutter is out" {
   (level, gate) = each((0, 100), (10, 100), (230, 100), (199, 0), (199, 230))
@@ -152,62 +262,6 @@ test "an effect on a primary's control doesn't take that off 0" {
     <effect name='white' from='10' to='255' start='0' end='100'/>
     """
   expect frame_for(lamp([white, dimmer]), lamp([red, green, blue]), [255, 0]) == [0, 0, 1]
-}
-
-const gobos = """
-  <open from='0' to='9'/><effect name='leaves' from='10' to='19'/><closed from='20' to='255'/>
-  """
-
-test "the shutter closes, and not a wheel or a dimmer that's listed before it" {
-  spot = lamp([gobos, dimmer, shutter])
-  translation = translate(spot, spot, [15, 255, 0])
-  expect translation.frame == [14, 255, 0] and translation.notes == []
-
-  both = lamp([scanner, shutter])
-  expect frame_for(both, both, [199, 0]) == [199, 0]
-}
-
-test "with no plain shutter, a dimmer's control closes before a wheel" {
-  spot = lamp([gobos, dimmer, shutter])
-  expect frame_for(spot, lamp([gobos, scanner]), [15, 255, 0]) == [14, 0]
-  expect frame_for(spot, lamp([gobos, dimmer]), [15, 255, 0]) == [137, 255]
-}
-
-test "the shutter closes behind the flags, unless a dimmer is out" {
-  translation = translate(lamp([dimmer]), wash([shutter]), [0])
-  expect translation.frame == [0, 255, 255, 255] and translation.notes == []
-  expect frame_for(house_par(), wash([shutter, glow]), [0, 0, 0]) == [0, 255, 255, 255, 255]
-  expect frame_for(house_par(), wash([shutter, switch]), [0, 0, 0]) == [0, 1, 255, 255, 255]
-
-  expect frame_for(house_par(), wash([shutter, dimmer]), [0, 0, 0]) == [109, 0, 255, 255, 255]
-  expect frame_for(lamp([dimmer]), wash([shutter, switch]), [0]) == [109, 0, 255, 255, 255]
-  expect frame_for(lamp([dimmer]), wash([shutter]), [1]) == [109, 254, 254, 254]
-}
-
-test "a lamp whose primaries all rise fades to black with its shutter open" {
-  spot = lamp([dimmer, shutter])
-  expect frame_for(spot, par([shutter]), [0, 100]) == [0, 0, 0, 109]
-  expect frame_for(spot, par([shutter]), [0, 0]) == [0, 0, 0, 0]
-}
-
-test "behind a dimmer that stops at 20%, the shutter closes and the primaries stay up" {
-  gate = "<closed from='0' to='9'/><open from='10' to='255'/>"
-  weak = "<brightness from='0' to='255' start='20' end='100'/>"
-  translation = translate(lamp([dimmer]), lamp([gate] + emitters + [weak]), [0])
-  expect translation.frame == [0, 255, 255, 255, 0] and translation.notes == []
-}
-
-test "a flag may fall in steps" {
-  (first, second, gate) = each(
-    ("red start='100' end='100'", "red start='0' end='0'", 0),
-    ("open", "red start='0' end='0'", 0),
-    ("red start='0' end='0'", "red start='100' end='100'", 109),
-    ("red start='0' end='0'", "open", 109),
-    ("idle", "red start='0' end='100'", 109),
-  )
-  red = "<{first} from='0' to='9'/><{second} from='10' to='19'/>"
-  expect frame_for(lamp([dimmer]), lamp([shutter, red, emitters[1], emitters[2]]), [0])[0]
-    == u8(gate)
 }
 
 test "behind a shutter that backs up the flags, the effects stay" {

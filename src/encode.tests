@@ -1,7 +1,4 @@
-import ./blackout { CannotGoDark }
-import ./lamps {
-  Spot, dimmer, emitters, glow, house_par, house_spot, lamp, shutter, switch, touring_spot,
-}
+import ./lamps { Spot, dimmer, emitters, house_par, house_spot, lamp, switch, touring_spot }
 import ./look { decode }
 
 fn frame_for(substitute: Profile, spot: Spot) -> List<u8> {
@@ -18,31 +15,9 @@ test "an angle that's out of reach stops at the limit" {
   expect frame_for(house_spot(), Spot { pan: 65535, tilt: 65535 })[3..7] == [255, 0, 255, 0]
 }
 
-test "a dark cue still sets the angles for the next one" {
-  dark = each(Spot { dimmer: 0 }, Spot { shutter: 0 })
-  expect frame_for(house_spot(), Spot { ..dark, pan: 0xcccc, tilt: 0x3333 })[3..7]
-    == [0xf3, 0xde, 0x32, 0x40]
-}
-
 test "an axis that the show doesn't use rests in the middle" {
   zoom = lamp(["<angle axis='zoom' from='0' to='200' start='10' end='40'/>"])
   expect frame_for(zoom, Spot {}) == [100]
-}
-
-test "the shutter closes only where the show's does" {
-  expect frame_for(house_spot(), Spot { dimmer: 0 })[..3] == [228, 0, 0]
-  expect frame_for(house_spot(), Spot { shutter: 0 })[..3] == [14, 255, 255]
-}
-
-test "a dark lamp stays dark, by whatever the substitute has" {
-  spot =
-    each(Spot { dimmer: 0 }, Spot { shutter: 0 }, Spot { cyan: 255, magenta: 255, yellow: 255 })
-  expect frame_for(lamp(["<brightness from='0' to='255' start='100' end='0'/>"]), spot) == [255]
-  expect frame_for(lamp([shutter]), spot) == [0]
-  expect frame_for(house_par(), spot) == [0, 0, 0]
-
-  expect frame_for(lamp([glow, shutter]), spot)[1] == 0
-  expect frame_for(lamp([glow]), spot) fails CannotGoDark {}
 }
 
 test "one channel can be the dimmer and the shutter, between a reset and a strobe" {
@@ -111,10 +86,6 @@ test "the dimmer makes up for a dense filter" {
   expect encode(dense, decode(house_par(), [255, 0, 0])).frame == [1, 255]
 }
 
-test "a dark cue still sets the color for the next one" {
-  expect frame_for(house_spot(), Spot { dimmer: 0, magenta: 255, yellow: 255 })[7] == 29
-}
-
 test "an effect is found by its name, or left off" {
   expect frame_for(house_spot(), Spot { gobo: 20 })[8] == 24
   expect frame_for(house_spot(), Spot { gobo: 40 })[8] == 14
@@ -181,12 +152,6 @@ test "an open range is full, on a dimmer's or a primary's control" {
 
 test "a lamp that only has a switch dims by its primaries" {
   expect frame_for(lamp([switch] + emitters), Spot { dimmer: 51 }) == [1, 51, 51, 51]
-}
-
-test "a wheel's black slot is a blackout" {
-  wheel = lamp(["<open from='0' to='0'/><color name='blank' rgb='#000000' from='1' to='1'/>"])
-  expect frame_for(wheel, Spot { dimmer: 0 }) == [1]
-  expect frame_for(wheel, Spot {}) == [0]
 }
 
 test "of two filters of one color, it's the show's own, or else the brighter" {

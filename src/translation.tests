@@ -99,12 +99,6 @@ test "a lamp stands in for itself with no notes" (spot: Spot) {
   expect translation.frame[6..9] == described.frame()[6..9]
 }
 
-test "even on the same lamp, closed flags take the dimmer down" {
-  spot = Spot { dimmer: 1, shutter: 0, cyan: 255, magenta: 255, yellow: 255 }
-  translation = translate(touring_spot(), touring_spot(), spot.frame())
-  expect translation.frame[4..9] == [0, 0, 255, 255, 255] and translation.notes == []
-}
-
 test "a level is reported only once it's more than 1 point away" {
   original = lamp(["<brightness from='0' to='200' start='0' end='100'/>"])
   full = lamp(["<open from='0' to='255'/>"])
