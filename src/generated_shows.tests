@@ -1,88 +1,18 @@
 // Translates random shows between random lamps, from XML and CSV to the text of the two new files,
 // and judges that text with the models in model_lamps.tests and model_hangs.tests.
-import csv
 import random { Rng }
 import ./cue_sheet
 import ./hang_sheet { Hang }
 import ./lamps
+import ./model_checklists { Due, Item, check_items, due_items, items_in }
 import ./model_hangs { hang_file, miss_of, moves, passage_around, random_mover, random_rig }
 import ./model_lamps {
-  Act, Knob, Lamp, Span, Stage, lamp_of, pick, primaries, primary_knobs, random_cells, random_knob,
-  random_lamp, random_span,
+  Knob, Lamp, Span, Stage, check_safety, is_alike, lamp_of, pick, primaries, primary_knobs,
+  random_cells, random_knob, random_lamp, random_span, slack,
 }
 import ./profile_xml
+import ./random_shows { Row, lamp_names, random_rows, relight, rows_in, sheet_of }
 import ./show { translate_show }
-
-data Row { cue: Text, lamp: Text, remark: Text, frame: List<u8> }
-
-const lamp_names: List<Text> = ["1", "FOH 1", "Brücke"]
-
-// Each lamp is in each cue once, and a cue's rows needn't be together.
-fn random_rows(edit rng: Rng, lamp: Lamp) -> List<Row> {
-  var rows = List<Row>()
-  for cue in ["1", "10", "2.5", "Act \"II\", top"] {
-    for name in lamp_names {
-      remark = pick(edit rng, ["", "5", " slow, then \"snap\"", "two\nlines"])
-      rows.push(Row { cue, lamp: name, remark, frame: lamp.random_frame(edit rng) })
-    }
-  }
-
-  rng.shuffle(edit rows)
-  rows.truncate(rng.below(rows.size + 1))
-  rows
-}
-
-// The columns come in any order.
-fn sheet_of(edit rng: Rng, lamp: Lamp, rows: [Row]) -> Text {
-  var headings = List.filled_by(lamp.channel_count, i => "{i + 1}") + ["cue", "lamp", "remark"]
-  rng.shuffle(edit headings)
-  var writer = csv.Writer.for_programs(',', line_ending: pick(edit rng, [csv.LineEnding.lf, :crlf]))
-  writer.write_row(headings)
-  for row in rows {
-    writer.write_row(headings.map(heading => match heading {
-      "cue" => row.cue
-      "lamp" => row.lamp
-      "remark" => row.remark
-      else => "{row.frame[(heading.to_int() else panic("the rest are channels")) - 1]}"
-    }))
-  }
-
-  writer.take_text()
-}
-
-data Files { cues: Text, checklist: Text }
-
-fn relight(from: Lamp, to: Lamp, sheet: Str, hang: Hang? = none, is_brief: Bool = false) -> Files {
-  (original, substitute) = (profile_xml.read(from.xml()), profile_xml.read(to.xml()))
-  translated = translate_show(original, substitute, sheet, hang, is_brief)
-  Files { cues: translated.cues.text(), checklist: translated.checklist.text(original, substitute) }
-}
-
-fn cell(reader: csv.Reader, heading: Str) -> Text {
-  reader.get(heading) else panic("the new cues have no column {heading}")
-}
-
-fn rows_in(cues: Str, lamp: Lamp) -> List<Row> {
-  var reader = csv.named_reader(cues, ','), rows = List<Row>()
-  expect reader.names.size == 3 + lamp.channel_count
-  while reader.next() {
-    frame = List.filled_by(lamp.channel_count, i => {
-      u8(cell(reader, "{i + 1}").parse_digits(10) else panic("a channel isn't a whole number"))
-    })
-
-    rows.push(Row {
-      cue: cell(reader, "cue"),
-      lamp: cell(reader, "lamp"),
-      remark: cell(reader, "remark"),
-      frame,
-    })
-  }
-
-  rows
-}
-
-// The model's floats and the program's six places differ by less than this.
-const slack = 0.0001
 
 fn reaches_zero(span: Span) -> Bool {
   (start, end) = span.ends()
@@ -121,109 +51,6 @@ fn is_out(knob: Knob, frame: [u8]) -> Bool {
     and (span.tag == "closed" or (span.tag == "brightness" and amount == 0.0))
 }
 
-fn check_safety(before: Stage, after: Stage) {
-  if before.level() == 0.0 { expect after.level() == 0.0 }
-  for act in after.acts {
-    expect act.tag != "reset"
-    if act.tag == "strobe" {
-      expect before.level() > 0.0 and before.acts.any(asked => {
-        asked.tag == "strobe" and (act.amount - asked.amount).abs() <= asked.amount * 0.05 + slack
-      })
-    }
-  }
-}
-
-// One lamp's share of a line on the checklist.
-data Item { cue: Text, lamp: Text, text: Text }
-
-fn items_in(checklist: Str) -> List<Item> {
-  var items = List<Item>(), cue = ""
-  for line in checklist.lines() {
-    if line.strip_prefix("Cue ") is some(name) { cue = name }
-    if line.strip_prefix("  [ ] ") is some(rest) and rest.cut_text(": ") is (names, some(text)) {
-      for lamp in names.split_text(", ") { items.push(Item { cue, lamp, text }) }
-    }
-  }
-
-  items
-}
-
-// An item that's due if `excess` is above 0. It begins with `prefix`, then any amount, and then
-// `suffix`. Within the slack of 0, it may be there or not.
-data Due { prefix: Text, amount: F64? = none, suffix: Text = "", excess: F64 = 1.0 }
-
-fn Due.matches(self, text: Str) -> Bool {
-  rest = text.strip_prefix(@prefix) else return false
-  amount = @amount else return rest.starts_with(@suffix)
-  (number, some(_)) = rest.cut_text(@suffix) else return false
-  number.to_float() is some(printed) and (printed - amount).abs() <= 0.0005 + slack
-}
-
-// An effect at 100 is named without its amount.
-fn due_for(act: Act, verdict: Str, excess: F64) -> Due {
-  due = Due { prefix: "", amount: act.amount, suffix: " {verdict}", excess }
-  match act.tag {
-    "angle" => Due { ..due, prefix: "{act.name} ", suffix: "° {verdict}" }
-    "strobe" => Due { ..due, prefix: "strobe at ", suffix: " Hz {verdict}" }
-    _ if act.amount == 100.0 => Due { ..due, prefix: "\"{act.name}\"", amount: none }
-    else => Due { ..due, prefix: "\"{act.name}\" at " }
-  }
-}
-
-fn reaches(lamp: Lamp, angle: Act) -> Bool {
-  lamp.spans().any(span => {
-    (start, end) = span.ends()
-    span.tag == "angle"
-      and span.name.lower_ascii() == angle.name
-      and min(start, end) <= angle.amount <= max(start, end)
-  })
-}
-
-fn is_alike(one: Act, other: Act) -> Bool { one.tag == other.tag and one.name == other.name }
-
-// What NOTES.md says goes on the checklist for one row.
-fn due_items(substitute: Lamp, before: Stage, after: Stage) -> List<Due> {
-  var due = List<Due>()
-  is_lit = before.level() > 0.0
-  for asked in before.acts {
-    if asked.tag == "reset" {
-      due.push(Due { prefix: "the reset isn't sent" })
-    } else if asked.tag == "angle" and not reaches(substitute, asked) {
-      due.push(due_for(asked, "is OUT OF REACH", 1.0))
-    } else if is_lit {
-      misses =
-        after.acts.filter(own => is_alike(own, asked)).map(own => (own.amount - asked.amount).abs())
-      miss = misses.min_by(each_miss => each_miss) else F64.infinity()
-      allowed = if asked.tag == "angle" { 0.5 } else { asked.amount * 0.05 }
-      due.push(due_for(asked, "can't be reproduced", miss - allowed))
-    }
-  }
-
-  if not is_lit { return due }
-  for own in after.acts {
-    if own.tag == "effect" and not before.acts.any(asked => is_alike(own, asked)) {
-      due.push(due_for(own, "can't be taken out", 1.0))
-    }
-  }
-
-  excess = if after.level() == 0.0 { 1.0 } else { (after.level() - before.level()).abs() - 0.01 }
-  due.push(Due { prefix: "brightness ", excess })
-  if after.peak() == 0.0 { return due }
-  shift =
-    [0, 1, 2].sum(i => (after.color[i] / after.peak() - before.color[i] / before.peak()).powi(2))
-  due + [Due { prefix: "color ", excess: shift.sqrt() - 0.05 }]
-}
-
-fn check_items(listed: [Text], due: [Due]) {
-  for item in due {
-    if item.excess > slack { expect listed.any(text => item.matches(text)) }
-  }
-
-  for text in listed {
-    expect due.any(item => item.excess >= -slack and item.matches(text))
-  }
-}
-
 test "a show keeps its rows and the rules, and its checklist has just what's due" (seed: u64) {
   var rng = random.new(seed)
   (from, to) = (random_lamp(edit rng), random_lamp(edit rng))
@@ -246,9 +73,7 @@ test "a show keeps its rows and the rules, and its checklist has just what's due
     (before, after) = (from.stage_of(row.frame), to.stage_of(new_rows[i].frame))
     check_safety(before, after)
     for knob in dimmers_due_out(to, before) { expect is_out(knob, new_rows[i].frame) }
-    listed =
-      items.filter(item => item.cue == row.cue and item.lamp == row.lamp).map(item => item.text)
-    check_items(listed, due_items(to, before, after))
+    check_items(items, row.cue, row.lamp, due_items(to, before, after))
   }
 }
 
@@ -294,8 +119,7 @@ test "a hung show is aimed as the model says, and its checklist has just what's 
         due.push(Due { prefix: "flipped over" })
       }
 
-      listed = items.filter(item => item.cue == row.cue and item.lamp == name)
-      check_items(listed.map(item => item.text), due)
+      check_items(items, row.cue, name, due)
     }
   }
 }

@@ -204,6 +204,8 @@ pub fn Lamp.random_frame(self, edit rng: Rng) -> List<u8> {
 // An angle, an effect that's on, a strobe or a reset.
 pub data Act { tag: Text, name: Text, amount: F64 }
 
+pub fn is_alike(one: Act, other: Act) -> Bool { one.tag == other.tag and one.name == other.name }
+
 pub data Stage {
   is_shut: Bool = false,
   dimmer: F64 = 1.0,
@@ -247,4 +249,20 @@ pub fn Lamp.stage(self, frame: [u8]) -> Stage? {
 
 pub fn Lamp.stage_of(self, frame: [u8]) -> Stage {
   @stage(frame) else panic("a value is in none of the lamp's ranges")
+}
+
+// The model's floats and the program's six places differ by less than this.
+pub const slack = 0.0001
+
+// A dark lamp stays dark, nothing resets, and a strobe is one that the audience was meant to see.
+pub fn check_safety(before: Stage, after: Stage) {
+  if before.level() == 0.0 { expect after.level() == 0.0 }
+  for act in after.acts {
+    expect act.tag != "reset"
+    if act.tag == "strobe" {
+      expect before.level() > 0.0 and before.acts.any(asked => {
+        asked.tag == "strobe" and (act.amount - asked.amount).abs() <= asked.amount * 0.05 + slack
+      })
+    }
+  }
 }
