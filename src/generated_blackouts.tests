@@ -1,11 +1,14 @@
 // Blacks out random substitutes, and judges how they go dark with the model in model_lamps.tests.
 import random { Rng }
+import ./cue_sheet
 import ./lamps { lamp }
 import ./model_lamps {
-  Knob, Lamp, Span, Stage, lamp_of, pick, primaries, primary_knobs, random_knob, random_span,
+  Knob, Lamp, Span, Stage, has_blackout, lamp_of, pick, primaries, primary_knobs, random_knob,
+  random_lamp, random_span, reaches_zero,
 }
 import ./profile { Profile }
 import ./profile_xml
+import ./random_shows { random_rows, relight, rows_in, sheet_of }
 import ./translation { translate }
 
 // The original's values. Each is a percentage, but for the shutter, which is closed at 0.
@@ -37,42 +40,6 @@ fn knob_with(edit rng: Rng, span: Span, others: [Text]) -> Knob {
   }
 
   random_knob(edit rng, spans)
-}
-
-fn is_off(span: Span, amount: F64) -> Bool {
-  span.tag is not "strobe" | "reset" and (span.tag != "effect" or amount == 0.0)
-}
-
-test "effects go off just where only the primaries stand in for a dimmer or a shutter" (seed: u64) {
-  var rng = random.new(seed)
-  var knobs = primary_knobs(0.0, 100.0)
-  for tag in ["brightness", "closed"] {
-    span = random_span(edit rng, tag)
-    if rng.below(3) == 0 { knobs.push(knob_with(edit rng, span, ["open"])) }
-  }
-
-  for name in emitters {
-    span = Span { ..random_span(edit rng, "effect"), name }
-    knobs.push(knob_with(edit rng, span, ["open", "effect", "angle", "strobe", "reset"]))
-  }
-
-  to = lamp_of(edit rng, knobs)
-  lit = Cue { white: u8(rng.below(101)), amber: 100 }
-  kept = frame_for(to, lit)
-  for cue in blackouts_of(lit) {
-    frame = frame_for(to, cue)
-    after = to.stage_of(frame)
-    expect after.level() == 0.0
-
-    is_due = cue.color > 0 and not after.is_shut and after.dimmer > 0.0
-    for knob in to.knobs.filter(own => own.has("effect")) {
-      if is_due and knob.spans.any(span => is_off(span, min(span.ends().0, span.ends().1))) {
-        expect knob.setting(frame) is some((span, amount)) and is_off(span, amount)
-      } else {
-        expect knob.setting(frame) == knob.setting(kept)
-      }
-    }
-  }
 }
 
 fn shutter_of(substitute: Lamp) -> Knob? {
@@ -118,6 +85,74 @@ test "a blackout by shutter closes the shutter, and moves nothing else" (seed: u
   }
 }
 
+// Which of the substitute's dimmers have to stop the light themselves.
+fn dimmers_due_out(substitute: Lamp, before: Stage) -> List<Knob> {
+  dimmers = substitute.knobs.filter(knob => knob.has("brightness"))
+  if dimmers.size > 1 and before.level() == 0.0 {
+    dimmers.filter(knob => knob.has("closed") or knob.spans.any(reaches_zero))
+  } else if before.dimmer == 0.0 {
+    dimmers.filter(knob => knob.spans.any(reaches_zero))
+  } else if before.peak() == 0.0 {
+    dimmers.filter(knob => knob.spans.any(reaches_zero) and not is_switch(knob))
+  } else {
+    []
+  }
+}
+
+fn is_switch(knob: Knob) -> Bool {
+  knob.spans.filter(span => span.tag == "brightness").all(span => {
+    middle = (span.first + span.last) / 2
+    [span.first, middle, span.last].all(value => [0.0, 100.0].has(span.amount_at(value)))
+  })
+}
+
+fn is_out(knob: Knob, frame: [u8]) -> Bool {
+  knob.setting(frame) is some((span, amount))
+    and (span.tag == "closed" or (span.tag == "brightness" and amount == 0.0))
+}
+
+test "a random show's dark cues take out each dimmer that's due out" (seed: u64) {
+  var rng = random.new(seed)
+  (from, to) = (random_lamp(edit rng), random_lamp(edit rng))
+  rows = random_rows(edit rng, from)
+  files = relight(from, to, sheet_of(edit rng, from, rows)) catch cue_sheet.InvalidSheet(_) {
+    expect not has_blackout(to)
+    return
+  }
+
+  new_rows = rows_in(files.cues, to)
+  for i, row in rows {
+    for knob in dimmers_due_out(to, from.stage_of(row.frame)) {
+      expect is_out(knob, new_rows[i].frame)
+    }
+  }
+}
+
+test "behind flags, a blackout by color takes out a dimmer that fades to 0 or closes, and no other" (
+  seed: u64,
+) {
+  var rng = random.new(seed)
+  tags = ["brightness", pick(edit rng, ["brightness", "open", "closed", "reset"])]
+  dimmer = random_knob(edit rng, tags.map(tag => random_span(edit rng, tag)))
+  flags = primary_knobs(100.0, 0.0)
+  (from, to) = (lamp_of(edit rng, flags), lamp_of(edit rng, flags + [dimmer]))
+  sheet = "cue,lamp,remark,1,2,3\nwhite,a,,0,0,0\nblack,a,,255,255,255"
+  [white, black] = rows_in(relight(from, to, sheet).cues, to) else panic("there are two rows")
+
+  for knob in to.knobs {
+    (span, amount) = knob.setting(black.frame) else panic("the value is in a gap")
+    if knob.spans.any(reaches_zero) and not is_switch(knob) {
+      expect span.tag == "brightness" and amount == 0.0
+    } else if knob.has("closed") and not is_out(knob, white.frame) {
+      expect span.tag == "closed"
+    } else if knob.has("brightness") {
+      expect knob.setting(black.frame) == knob.setting(white.frame)
+    } else {
+      expect amount == 0.0
+    }
+  }
+}
+
 // The same lamp, with each primary running from 0% up to 100%.
 fn with_emitters(take substitute: Lamp) -> Lamp {
   for edit knob in substitute.knobs {
@@ -157,6 +192,42 @@ test "flags go dark as emitters do, except that the shutter closes if no dimmer 
         expect is_closed(knob, frame)
       } else {
         expect reading_of(knob, frame) == reading_of(twin.knobs[i], kept)
+      }
+    }
+  }
+}
+
+fn is_off(span: Span, amount: F64) -> Bool {
+  span.tag is not "strobe" | "reset" and (span.tag != "effect" or amount == 0.0)
+}
+
+test "effects go off just where only the primaries stand in for a dimmer or a shutter" (seed: u64) {
+  var rng = random.new(seed)
+  var knobs = primary_knobs(0.0, 100.0)
+  for tag in ["brightness", "closed"] {
+    span = random_span(edit rng, tag)
+    if rng.below(3) == 0 { knobs.push(knob_with(edit rng, span, ["open"])) }
+  }
+
+  for name in emitters {
+    span = Span { ..random_span(edit rng, "effect"), name }
+    knobs.push(knob_with(edit rng, span, ["open", "effect", "angle", "strobe", "reset"]))
+  }
+
+  to = lamp_of(edit rng, knobs)
+  lit = Cue { white: u8(rng.below(101)), amber: 100 }
+  kept = frame_for(to, lit)
+  for cue in blackouts_of(lit) {
+    frame = frame_for(to, cue)
+    after = to.stage_of(frame)
+    expect after.level() == 0.0
+
+    is_due = cue.color > 0 and not after.is_shut and after.dimmer > 0.0
+    for knob in to.knobs.filter(own => own.has("effect")) {
+      if is_due and knob.spans.any(span => is_off(span, min(span.ends().0, span.ends().1))) {
+        expect knob.setting(frame) is some((span, amount)) and is_off(span, amount)
+      } else {
+        expect knob.setting(frame) == knob.setting(kept)
       }
     }
   }

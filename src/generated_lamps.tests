@@ -1,5 +1,11 @@
 // Translates between generated lamps, with any mix of ranges on any control, and judges the new
 // bytes with a plain model. The model calls none of the program's decoding.
+//
+// The other generated tests draw their lamps from model_lamps.tests. This second generator and
+// model are kept for what those can't do:
+// - The lamps are the test's parameters, so a failure shrinks to a few controls. A seed can't.
+// - There are only sixteen kinds of range, so the two lamps often have the very same one.
+// - It builds each Profile directly and judges the notes as values, with no XML or wording between.
 import ./blackout { CannotGoDark }
 import ./checklist { Checklist }
 import ./notes { Note }

@@ -172,6 +172,17 @@ pub fn Lamp.spans(self) -> List<Span> { @knobs.flat_map(knob => knob.spans) }
 
 pub fn Knob.has(self, tag: Str) -> Bool { @spans.any(span => span.tag == tag) }
 
+pub fn reaches_zero(span: Span) -> Bool {
+  (start, end) = span.ends()
+  span.tag == "brightness" and min(start, end) == 0.0
+}
+
+pub fn has_blackout(lamp: Lamp) -> Bool {
+  lamp.spans().any(span => {
+    span.tag == "closed" or (span.tag == "color" and span.rgb == [0, 0, 0]) or reaches_zero(span)
+  })
+}
+
 pub fn Knob.set(self, edit frame: [u8], value: Int) {
   if @fine is some(fine) {
     frame[@coarse - 1] = u8(value / 256)
