@@ -45,12 +45,19 @@ pub fn compare(substitute: Profile, wanted: Look, shown: Look, reveals_flip: Boo
   claim every note in result { is_warranted(note, substitute, wanted, shown, reveals_flip) }
 
   var notes = wanted.readings.filter_map(reading => note_on(reading, substitute, wanted, shown))
-  if not wanted.is_dark() { add_notes_on_beam(edit notes, wanted, shown) }
+  if not wanted.is_dark() { notes += notes_on_beam(wanted, shown) }
   if reveals_flip { notes.push(:flip) }
   notes
 }
 
-fn add_notes_on_beam(edit notes: List<Note>, wanted: Look, shown: Look) {
+fn notes_on_beam(wanted: Look, shown: Look) -> List<Note> {
+  claim is_beam_accounted_for(wanted, shown, result)
+  claim every note in result {
+    note is :brightness | :color
+      or (note is :unwanted(own) and shown.readings.has(own) and is_extra_effect(own, wanted))
+  }
+
+  var notes = List<Note>()
   if shown.is_dark()
       or distance(percent(shown.level()), percent(wanted.level())) > level_tolerance {
     notes.push(:brightness)
@@ -65,6 +72,8 @@ fn add_notes_on_beam(edit notes: List<Note>, wanted: Look, shown: Look) {
       notes.push(:unwanted(reading))
     }
   }
+
+  notes
 }
 
 // Nobody sees a dark lamp's effects. But its reach is checked, since it's moving for a later cue.
@@ -138,8 +147,10 @@ pub spec fn is_warranted(
 ) -> Bool {
   match note {
     :out_of_reach(angle) => wanted.readings.has(angle) and not is_in_reach(angle, substitute)
-    :missed(reading) =>
-      wanted.readings.has(reading) and not wanted.is_dark() and not is_reproduced(reading, shown)
+    :missed(reading) => reading.meaning is :angle(_) | :effect(_) | :strobe
+      and wanted.readings.has(reading)
+      and not wanted.is_dark()
+      and not is_reproduced(reading, shown)
     :reset => wanted.readings.any(reading => reading.meaning is :reset)
     :unwanted(own) =>
       not wanted.is_dark() and shown.readings.has(own) and is_extra_effect(own, wanted)
