@@ -63,6 +63,23 @@ test "a reset on another control, or an idle dimmer or shutter, is still lit" {
   expect frame_for(original, lamp([dimmer, shutter]), [10, each(u8(0), 1)]) == [255, 109]
 }
 
+test "a reset on a primary or a color wheel passes all its light, even between blackouts" {
+  reset = "<reset from='251' to='255'/>"
+  red = "<red from='0' to='250' start='0' end='100'/>{reset}"
+  original = lamp([red, emitters[1], emitters[2]])
+  expect frame_for(original, house_par(), [0, 0, 0]) == [0, 0, 0]
+  expect frame_for(original, house_par(), [255, 0, 0]) == [255, 0, 0]
+
+  wheel = lamp(["<color name='blank' rgb='#000000' from='0' to='9'/>{reset}"])
+  expect frame_for(wheel, house_par(), [0]) == [0, 0, 0]
+  expect frame_for(wheel, house_par(), [255]) == [255, 255, 255]
+}
+
+test "an emitter whose off is written as closed puts the whole lamp out" {
+  blue = "<closed from='0' to='4'/><blue from='5' to='255' start='0' end='100'/>"
+  expect frame_for(lamp([emitters[0], emitters[1], blue]), lamp([dimmer]), [255, 0, 0]) == [0]
+}
+
 // What a dark cue keeps.
 
 test "a dark cue still sets the angles for the next one" {
@@ -252,6 +269,12 @@ test "an effect goes off by whatever its control has, except a strobe or a reset
     ("<reset from='0' to='0'/><strobe from='1' to='2' start='1' end='2'/>", 255),
   )
   expect frame_for(lamp([white, dimmer]), par([on + others]), [255, 0]) == [0, 0, 0, u8(value)]
+}
+
+test "a white emitter with no off still shines, with no note" {
+  stuck = "<effect name='white' from='0' to='255' start='5' end='100'/>"
+  translation = translate(lamp([white, dimmer]), par([stuck]), [255, 0])
+  expect translation.frame == [0, 0, 0, 255] and translation.notes == []
 }
 
 test "an effect on a primary's control doesn't take that off 0" {

@@ -112,6 +112,12 @@ test "a cue's rows are gathered, and a name can't add a line" {
       """
 }
 
+test "cues come in the order of their first items, even if the sheet is sorted by lamp" {
+  cues = "cue,lamp,1\n1,a,100\n2,a,70\n1,b,70\n2,b,100"
+  checklist = checklist_for(lamp([percent_dimmer]), lamp([one_range_switch]), cues)
+  expect checklist.lines().filter(line => line.starts_with("Cue ")) == ["Cue 2", "Cue 1"]
+}
+
 test "a row that can't be translated refuses the show" {
   expect translate_show(
     lamp([percent_dimmer]),

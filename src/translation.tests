@@ -1,4 +1,6 @@
-import ./lamps { Spot, house_par, house_spot, lamp, one_range_switch, percent_dimmer, touring_spot }
+import ./lamps {
+  Spot, house_par, house_spot, emitters, lamp, one_range_switch, percent_dimmer, touring_spot,
+}
 import ./look { Reading }
 import ./mount { Correction, Mount, Pose }
 import ./range { Amount }
@@ -87,6 +89,22 @@ test "a color that loses its wheel to a gobo is reported" {
   red = Spot { magenta: 255, yellow: 255 }
   expect not notes_on(one_wheel, red).has(:color)
   expect notes_on(one_wheel, Spot { ..red, gobo: 20 }).has(:color)
+}
+
+const gobo_wheel = "<open from='0' to='9'/><effect name='leaves' from='10' to='255'/>"
+const leaves_on_top = "<effect name='leaves' from='200' to='255'/>"
+
+test "where the primaries dim, an effect on one's control wins, and the level is reported" {
+  blue = "<blue from='0' to='199' start='0' end='100'/>{leaves_on_top}"
+  substitute = lamp([emitters[0], emitters[1], blue])
+  translation = translate(lamp([percent_dimmer, gobo_wheel]), substitute, [20, 15])
+  expect translation.frame == [51, 51, 227] and translation.notes == [:brightness, :color]
+}
+
+test "an effect that's lost to the dimmer's control is reported, though a wheel is free" {
+  spot = lamp([percent_dimmer + leaves_on_top, gobo_wheel])
+  translation = translate(spot, spot, [50, 15])
+  expect translation.frame == [50, 0] and translation.notes == [:missed(effect("leaves"))]
 }
 
 test "a lamp stands in for itself with no notes" (spot: Spot) {
