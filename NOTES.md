@@ -23,8 +23,6 @@
 16. A blackout is never left to flags that a shutter could back up.
 
 ## Other rules
-- The files are in the formats that README.md gives. A maker's or a desk's profile has to be
-  rewritten.
 - One row that can't be translated refuses the whole show, and nothing is written.
 - A strobe is carried over only as a match. Otherwise the substitute burns steadily, and that's
   listed. A reset is never carried over, and is listed for the operator to do by hand.
@@ -46,32 +44,9 @@
 - A difference goes on the checklist if it's over 0.5° of angle, 1 point of brightness, 5% of an
   effect's amount, or 0.05 between colors at full, with each primary from 0 to 1. A lit lamp that
   becomes dark is always listed.
-- A dark lamp still gets its angles, color and effects, ready for the next cue, but no strobe. Only
-  its resets and its angles that are out of reach are listed, and not a missed one that's in reach.
-- The exception is where the original's dimmer counts as 0 or its shutter as closed, and the
-  substitute would be lit but for its primaries. There each of its effects goes off, to whichever
-  range of its control does the least. One that has no off, or only a strobe or a reset, stays as
-  the show has it.
 - An axis that the substitute lacks is out of reach in every cue. One that only the substitute has
   rests in the middle of its travel, or on an open or idle range if it has one, and is listed once.
-- A lamp that mixes color and has no dimmer dims by its primaries. The shutter closes where the
-  original's does, or where the lamp's colors and dimmer leave it lit in a dark cue. Failing those,
-  the primaries go to 0, and last a black slot goes in. Two colored filters are never crossed to
-  make a blackout.
-- A substitute with a flag also closes its shutter in a dark cue that leaves no dimmer, not even a
-  switch, at 0% or closed. That changes no other control. A lamp whose primaries all rise keeps its
-  shutter open while it fades to black by them. It still closes if the lamp would otherwise be lit,
-  or if an effect that has to go off is on the shutter's own control and has no off but `closed`.
-- A primary is a flag if it falls over any of its ranges. One that has only fixed levels is a flag
-  if its last is below its first, where an open or idle range counts as 100%.
-- A tie between two shutters goes by each control's `channel`, and never by its `fine` one.
-- In a dark cue, each of several controls for brightness, even a switch, goes to 0%, or closes if it
-  has no 0%. One that's already closed stays so. One that can't stop the light doesn't go to its
-  lowest, so it usually rests at full. In a lit cue, one of them takes the level and the others rest
-  at full.
-- Where the original's colors stop all its light, the substitute's dimmer also goes to 0%, if its
-  control has 0% and a level between off and full. Its colors and shutter are set as in any other
-  dark cue, so a dimmer's control that closes with the original's shutter stays closed.
+- Of several controls for brightness, one takes a lit cue's level and the others rest at full.
 - A substitute that mixes color does so with its wheels open. Otherwise it gets its one nearest
   filter, and the dimmer makes up for the filter's density as far as it can. Of two shades of one
   color, it gets the show's own, or else the brighter.

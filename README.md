@@ -1,21 +1,40 @@
 # Relight
 
-Translates a show's lighting cues from one fixture model to another, and lists what the substitute
-can't reproduce. It decodes each cue into brightness, angles, color and effects by the original
-lamp's XML profile, and encodes those by the substitute's.
+Relight is for a theater that has to run a show on lamps that it wasn't programmed for. It
+translates the show's lighting cues from the original model of lamp to a substitute, and writes a
+rehearsal checklist of what the substitute can't reproduce. It decodes each cue into brightness,
+angles, color and effects by the original's XML profile, and encodes those by the substitute's.
 
-Build it with `stet build`, which needs Python 3.11 or later and a C compiler. Keep tmp/main.foreign
-beside the program: it holds the Python that parses the XML. Then try the example:
+## Running it
+Building needs Stet, Python 3.11 or later and a C compiler. From the top of the project, these
+commands build the program and translate the example show:
 
+    stet build
     tmp/main examples/touring-spot.xml examples/house-spot.xml examples/cues.csv tmp/tonight
 
-The operands are the original's profile, the substitute's, the cues, and a folder. There it writes
-cues.csv, and checklist.txt, which has items like these:
+The operands are the original's profile, the substitute's, the cues, and a folder. The program
+prints this line:
+
+    Translated 10 rows, with 3 cues to check in rehearsal.
+
+The new cues are then in tmp/tonight/cues.csv, and tmp/tonight/checklist.txt reads:
+
+    Rehearsal checklist: Heron Spot in place of Comet 700
 
     Cue 3
       [ ] Left: pan 216.004° is OUT OF REACH, and becomes pan 180°
       [ ] Left, Right: "waves" can't be reproduced, and is left out
       [ ] Left, Right: color #5fc3ff becomes #80b0ff (steel blue)
+
+    Cue 4
+      [ ] Right: strobe at 20 Hz can't be reproduced, and is left out
+
+    Cue 5
+      [ ] Right: tilt 135° is OUT OF REACH, and becomes tilt 110°
+      [ ] Right: the reset isn't sent, so do it by hand if it's needed
+
+The checklist's cues come in the order of their first items. So a sheet that's sorted by lamp can
+mix them up, and it's best to sort it by cue.
 
 If the folder already has both files, they're replaced without a warning, even if you've edited
 them. If it has a cues.csv, even a link, and no checklist.txt, the run is refused and nothing
@@ -25,16 +44,21 @@ It exits with 0 when both are written, whatever is on the checklist. It exits wi
 in a profile, a cue or the hang file, 2 for a wrong command line, a file it can't read or one that
 it refuses to overwrite, and 3 if it can't write.
 
+If you move the program, keep tmp/main.foreign beside it. That holds the Python that parses the XML.
+
 ## Cues
-A UTF-8 CSV file, with a row for each lamp in each cue. It has the columns `cue` and `lamp`, and one
-for each of the lamp's own channels, headed `1`, `2` and so on. Every channel needs a value from 0
-to 255. Other columns, such as a fade time, are copied. All the rows are for one model of lamp.
+The cues are a UTF-8 CSV file, with a row for each lamp in each cue. It has the columns `cue` and
+`lamp`, and one for each of the lamp's own channels, headed `1`, `2` and so on. Every channel needs
+a value from 0 to 255. Other columns, such as a fade time, are copied. All the rows are for one
+model of lamp.
 
 A later row that has the cells `cue`, `lamp` and every channel's number is refused, since it repeats
 the headings, as in two files that were joined. That holds in any order or case, and with
 surrounding spaces or a byte-order mark.
 
 ## Profiles
+A profile says what each value of a lamp's channels means. A maker's or a desk's profile has to be
+rewritten in this form:
 ```xml
 <fixture name="Small Spot" channels="3">
   <control name="pan" channel="1" fine="2">
@@ -67,16 +91,57 @@ line from `start` to `end`, up or down.
 Axes and effects are matched by name, ignoring case, so use the same names and units in both
 profiles. Mark every range that flashes as a `strobe`, since the rules below go by the profile.
 
-In the original, a control that has a `closed` range counts as closed while it's on a `reset`. One
-that has a `brightness` range counts as dimmed to 0 while it's on a `reset` or a `closed` range. One
-that has both counts as both. A reset on any other control leaves the light as it is.
+A lamp that mixes color and has no dimmer dims by its primaries. Two things are easy to write wrong:
+- Write an on/off switch as two ranges, one at 0% and one at 100%. A single range from 0% to 100% is
+  taken for a dimmer, so the primaries don't dim and each level becomes off or full.
+- Write an emitter's off as 0%, and never as `closed`. A `closed` range on any control is a shutter,
+  and puts the whole lamp out.
 
-Where several of the substitute's controls have a `closed` range, its *shutter* is one with no
-brightness, angle, primary, color or effect. Failing that it's a dimmer's control, and then any
-other. Ties go to the lowest `channel`, whatever the profile's order.
+## Blackouts
+A lamp is *dark* if a closed shutter, a dimmer at 0% or its colors stop all of red, green and blue.
+Any other lamp is *lit*. A lamp that's dark in a cue is dark in the new cue.
 
-A *flag* is a primary that falls as its value rises. Flags leak, so a substitute that has one closes
-its shutter in every dark cue that leaves none of its dimmers at 0% or closed.
+### In the original
+A control that has a `closed` range counts as closed while it's on a `reset`. One that has a
+`brightness` range counts as dimmed to 0 while it's on a `reset` or a `closed` range. One that has
+both counts as both. A reset on any other control passes all that control's light. So a reset on a
+primary's control or on a color wheel can light a blackout, and only the reset is listed.
+
+### In the substitute
+Where several controls have a `closed` range, the *shutter* is one with no brightness, angle,
+primary, color or effect. Failing that it's a dimmer's control, and then any other. Ties go to the
+lowest `channel`, whatever the profile's order and its `fine` channels.
+
+A *flag* is a primary that falls as its value rises, over any of its ranges. A primary that has only
+fixed levels is a flag if its last is below its first, where an open or idle range counts as 100%.
+
+A dark cue first gets the show's angles, color, effects and brightness, ready for the next cue, but
+no strobe. These steps then follow, in order:
+1. **The shutter closes where the original's counts as closed,** so that a snap stays a snap.
+2. **If the lamp is still lit, it tries each way to stop the light until one works.** It takes the
+   dimmer down, closes the shutter, takes the primaries to 0%, and last puts in a black slot. It
+   never crosses two colored filters. If none of those works, the show is refused.
+3. **The dimmers go out** in two cases. One that's already closed stays so.
+   - If there are several controls for brightness, each goes to 0%, even a switch, or closes if it
+     has no 0%. One that can do neither doesn't go to its lowest, so it usually rests at full.
+   - If the original's colors stop all its light, a dimmer goes to 0% if it has that and a level
+     between off and full. So a lone switch stays on.
+4. **The shutter closes behind any flag,** since flags leak, unless a dimmer or a switch is at 0% or
+   closed. That changes no other control.
+5. **The effects go off if only the primaries make the lamp dark,** and the original's dimmer counts
+   as 0 or its shutter as closed. That's because an effect may be a white emitter. Each goes to
+   whichever range of its control does the least. One that has no off, or only a strobe or a reset,
+   stays as the show has it. Other dark cues keep their effects.
+
+So a lamp whose primaries all rise fades to black by them with its shutter open. While the show's
+shutter is open, it closes in just two cases. One is in step 2, as with a dimmer that stops at 20%.
+The other is in step 5, for an effect on the shutter's own control that has no off but `closed`.
+
+### On the checklist
+A dark cue lists only its resets and its angles that are out of reach. A lamp that counts as dark may
+still give some light, with no note. Its flags may leak if it has nothing to back them up. A white
+emitter that's written as an effect shines if it has no off, in a blackout that only primaries make.
+It also shines if the show keeps it on while its own primaries are at 0%.
 
 ## How the lamps hang
 If they don't hang as the show's did, add `--hang FILE`, a UTF-8 CSV with a row for each lamp:
@@ -96,10 +161,14 @@ Columns come in any order. Surrounding spaces are ignored, and so is case, excep
 Every lamp of the show needs a row, and others may have one. A repeated lamp, an unknown or repeated
 column and a bad value are refused.
 
-Each pan and tilt, lit or dark, is negated if it's inverted, and then gains its offset. Other axes,
-and idle ones, are left alone. The lamp may then take *half turns*. Each adds 180° to the pan and
-negates the tilt, which lights the same spot. With `stop` it takes none, with `turn` an even number
-from -4 to 4, and with `flip` any number from -4 to 4. An odd number is a *flip*.
+A hang file acts only on axes named `pan` and `tilt`. Other axes, and idle ones, are left alone. So
+if the profiles call them something else, the file is accepted and changes nothing.
+
+Each pan and tilt, lit or dark, is negated if it's inverted, and then gains its offset. The lamp may
+then take *half turns*. Each adds 180° to the pan and negates the tilt. With `stop` it takes none,
+with `turn` an even number from -4 to 4, and with `flip` any number from -4 to 4. An odd number is a
+*flip*. A flip takes tilt 0° to lie along the pan's axis, and only then lights the same spot, so
+write the profiles' tilts that way before you allow one.
 
 So that the audience never sees a lamp swing round, its rows are taken in the sheet's order, and cut
 between every two neighbors that are both dark in the original. Each piece is a *passage*, whose
@@ -129,7 +198,7 @@ second line is:
 That shortens the items on color, brightness, resets, and effects that can't be taken out. These are
 still listed in every cue, since the rules in NOTES.md promise them there:
 - An angle that's OUT OF REACH.
-- An angle, an effect or a strobe that can't be reproduced.
+- An angle on any axis, an effect or a strobe that can't be reproduced.
 - A lit lamp that becomes dark.
 
 ## Limits
@@ -142,16 +211,14 @@ still listed in every cue, since the rules in NOTES.md promise them there:
   set such channels to snap.
 - **White emitters.** A profile describes color by red, green and blue alone, and has no white or
   amber emitter. A lamp that's lit only by one of those counts as dark, and comes out dark with no
-  note. You can write such an emitter as an effect, but primaries don't dim it in a lit cue. Where
-  the original's dimmer counts as 0 or its shutter as closed, and only its primaries make the
-  substitute dark, each of the substitute's effects goes off too, if it can. Other dark cues keep
-  their effects.
+  note. You can write such an emitter as an effect, but primaries don't dim it in a lit cue.
+  [Blackouts](#blackouts) says what it does in a dark one.
 
 ## What's proved
-The rules go by what the profiles say. *Dark* means that a closed shutter, a dimmer at 0 or the
-colors stop red, green and blue, or that the original's dimmer or shutter is on a reset. So a lamp
-that counts as dark may still leak through its color flags, or shine from a white emitter that's
-written as an effect. Any other lamp is *lit*. Its brightness and color are only tested.
+To check all that follows, run `stet prove --thorough` and `stet test --thorough --scripts`.
+
+The rules go by what the profiles say, and *dark* and *lit* mean what they do under
+[Blackouts](#blackouts). A lit lamp's brightness and color are only tested.
 
 A *note* is an item for the checklist. The proofs say which notes a row gets, and that they're
 printed. Their wording, the numbers in them, and that nothing else is printed are only tested.
@@ -163,20 +230,6 @@ printed. Their wording, the numbers in them, and that nothing else is printed ar
   of the substitute's profile. Amounts follow the range's straight line, to a millionth.
 - The substitute is never sent a reset. It strobes only where the original is lit and strobing, and
   within 5% of its rate.
-- A dark lamp stays dark. A substitute with a shutter, a dimmer that reaches 0 or a #000000 slot
-  always manages that. For any other it's checked on every row, and the show is refused if it fails.
-- If the substitute has such a shutter, dimmer or slot, a row fails to translate only if it has a
-  value in none of the original's ranges.
-- If the substitute has brightness on several controls, a dark cue leaves each of them at 0% or
-  closed, unless that control can do neither.
-- Where the original's colors stop all its light, the substitute's dimmer is at 0% or closed too, if
-  it's one that fades to 0.
-- Where the original's shutter counts as closed, the substitute's shutter is closed, if it has one.
-- If the substitute has a shutter, and a primary that falls over one of its ranges, a dark cue has
-  the shutter closed, or a dimmer at 0% or closed.
-- Where the original's dimmer counts as 0 or its shutter as closed, and the substitute would be lit
-  but for its primaries, no effect is left on. That's proved of each control that has an effect
-  whose scale starts or ends at 0, or any range but an effect, a strobe or a reset.
 - Every angle beyond the substitute's reach gets a note, and so does every reset.
 - A lit lamp stays lit, or gets a note. Each of its angles is reproduced within 0.5°, and each
   effect and strobe within 5%, or gets a note. An effect that it gains gets a note too. If two
@@ -186,6 +239,17 @@ printed. Their wording, the numbers in them, and that nothing else is printed ar
   nothing else but open, idle, strobe and reset ranges.
 - A note on an angle, an effect or a strobe means that the new cue really differs. It isn't proved
   that no other setting would have matched.
+
+**Blackouts,** by the steps above:
+- The original is read as dark just where those rules say, and a dark lamp stays dark.
+- A substitute with a shutter, a dimmer that reaches 0 or a #000000 slot always manages that, so its
+  rows fail to translate only for a value in none of the original's ranges. For any other it's
+  checked on every row, and the show is refused if it fails.
+- The new cue has the shutter closed where step 1 says, on the control that those rules choose.
+- It has each dimmer at 0% or closed where step 3 says.
+- It has the shutter closed or a dimmer out where step 4 says, for a flag that falls over a range.
+- It has no effect left on where step 5 says. That's proved of each control that has an effect whose
+  scale starts or ends at 0, or any range but an effect, a strobe or a reset.
 
 **The whole show:**
 - The new CSV has one row for each old one, in order, with the same cue, lamp and other labels. Its
@@ -227,14 +291,14 @@ have a random hang file.
 - The message on repeated headings, and its line number.
 - Reading the hang file: its columns, its values, and what's refused.
 - That the command hands each input file's contents to its reader.
-- The wording of each note, and that the checklist has no other items.
+- The wording of each note, that the checklist has no other items, and the order of its cues.
 - A brief checklist's second line, its order, that an empty cue has no heading, and the count of
   cues to check. Random shows' brief checklists are compared with their full ones, less the repeats.
 - How bright a lit lamp is, its color, and the notes on those, apart from a lamp that goes out.
-- How a lamp goes dark, beyond the rules above: that the dimmer is at 0 where the original's counts
-  as 0, when the shutter stays open, that no other control closes in its place, that other dark cues
-  keep their effects, that a flag may fall in steps, and that a lone switch stays on behind closed
-  flags.
+- The rest of the blackout rules, such as the order within step 2, that the dimmer is at 0 where the
+  original's counts as 0, when the shutter stays open, that no other control closes in its place,
+  that other dark cues keep their effects, that a flag may fall in steps, and that a lone switch
+  stays on behind closed flags.
 - That nothing is lost needlessly, since the proofs would allow a note in its place. The test is
   that a lamp stands in for itself with no notes. It has up to two controls for effects, and its
   colors, effects and angles don't share a control. On other lamps, a match can be missed and noted.
