@@ -47,7 +47,7 @@ fn well_equipped_lamp(edit rng: Rng) -> Lamp {
   lamp_of(edit rng, knobs)
 }
 
-// The rules above would let every cue come out wrong, so long as the checklist said so.
+// The test above would let every cue come out wrong, so long as the checklist said so.
 test "a well-equipped substitute gives the same light at the same angles" (seed: u64) {
   var rng = random.new(seed)
   (from, to) = (random_lamp(edit rng), well_equipped_lamp(edit rng))

@@ -48,7 +48,7 @@ fn reaches(lamp: Lamp, angle: Act) -> Bool {
   })
 }
 
-// What NOTES.md says goes on the checklist for one row.
+// What README.md and NOTES.md say goes on the checklist for one row.
 pub fn due_items(substitute: Lamp, before: Stage, after: Stage) -> List<Due> {
   var due = List<Due>()
   is_lit = before.level() > 0.0
