@@ -94,8 +94,8 @@ profiles. Mark every range that flashes as a `strobe`, since the rules below go 
 A lamp that mixes color and has no dimmer dims by its primaries. Two things are easy to write wrong:
 - Write an on/off switch as two ranges, one at 0% and one at 100%. A single range from 0% to 100% is
   taken for a dimmer, so the primaries don't dim and each level becomes off or full.
-- Write an emitter's off as 0%, and never as `closed`. A `closed` range on any control is a shutter,
-  and puts the whole lamp out.
+- Write an emitter's off as 0%, and never as `closed`. A `closed` range on any control puts the
+  whole lamp out.
 
 ## Blackouts
 A lamp is *dark* if a closed shutter, a dimmer at 0% or its colors stop all of red, green and blue.
@@ -138,10 +138,10 @@ shutter is open, it closes in just two cases. One is in step 2, as with a dimmer
 The other is in step 5, for an effect on the shutter's own control that has no off but `closed`.
 
 ### On the checklist
-A dark cue lists only its resets and its angles that are out of reach. A lamp that counts as dark may
-still give some light, with no note. Its flags may leak if it has nothing to back them up. A white
-emitter that's written as an effect shines if it has no off, in a blackout that only primaries make.
-It also shines if the show keeps it on while its own primaries are at 0%.
+A dark cue lists only its resets and its angles that are out of reach. A lamp that counts as dark
+may still give some light, with no note. Its flags may leak if it has nothing to back them up. In a
+blackout that only primaries make, a white emitter that's written as an effect shines if it has no
+off, or if step 5 doesn't apply.
 
 ## How the lamps hang
 If they don't hang as the show's did, add `--hang FILE`, a UTF-8 CSV with a row for each lamp:
@@ -248,8 +248,9 @@ printed. Their wording, the numbers in them, and that nothing else is printed ar
 - The new cue has the shutter closed where step 1 says, on the control that those rules choose.
 - It has each dimmer at 0% or closed where step 3 says.
 - It has the shutter closed or a dimmer out where step 4 says, for a flag that falls over a range.
-- It has no effect left on where step 5 says. That's proved of each control that has an effect whose
-  scale starts or ends at 0, or any range but an effect, a strobe or a reset.
+- Where step 5 applies, it has no effect left on if it would still be lit but for its primaries.
+  That's proved of each control that has an effect whose scale starts or ends at 0, or any range but
+  an effect, a strobe or a reset.
 
 **The whole show:**
 - The new CSV has one row for each old one, in order, with the same cue, lamp and other labels. Its
